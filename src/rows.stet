@@ -82,10 +82,14 @@ pub spec fn is_one_step(from: Row, to: Row) -> Bool {
   }
 }
 
+pub spec fn is_made_by(change: Change, from: Row, to: Row) -> Bool {
+  every place, source in change.sources { to.bells.get(place) == from.bells.get(source) }
+}
+
 pub fn Row.after(self, change: Change) -> Row {
   require change.sources.size == @bells.size
   claim is_one_step(self, result)
-  claim every place, source in change.sources { result.bells[place] == @bells[source] }
+  claim is_made_by(change, self, result)
 
   Row { bells: change.sources.map(source => @bells[source]) }
 }
