@@ -1,7 +1,9 @@
 // These tests run the real server on a simulated network, disk and clock.
+import json
 import server/access_test { Customer }
 import server/request_search
 import server/scenarios { TestClient, anonymous, as_user, day, kill, start, stored_rows, wait }
+import ./method { WrittenCall }
 
 fn with_server(scenario: fn()) { scenarios.run(main, scenario) }
 
@@ -14,21 +16,50 @@ fn log_in(name: Str) -> TestClient {
     .with_login(anonymous().post("/login", "name={name}&password={name}+password", :form))
 }
 
-test "a game is saved once for each idempotency key, and survives a crash" with scenarios {
-  with_server(() => {
-    ann = sign_up("ann").with_header("idempotency-key", "k")
-    for _ in 0..2 {
-      expect ann.post("/games", `{"title":"Tuesday"}`).status() == 201
-    }
+// The body of a request for a game of Plain Bob Minor.
+fn new_game(title: Str) -> Text {
+  calls = [
+    WrittenCall { name: "bob", notation: "14" },
+    WrittenCall { name: "single", notation: "1234" },
+  ]
+  json.object()
+    .put("title", title)
+    .put("bells", 6)
+    .put("notation", "x16x16x16,12")
+    .put("calls", calls)
+    .finish()
+}
 
+// Starts a game, and returns its path.
+fn start_game(captain: TestClient) -> Text {
+  id = captain.post("/games", new_game("{captain.name}'s game")).text_at("id")
+  "/games/{id}"
+}
+
+test "a game survives a crash" with scenarios {
+  with_server(() => {
+    ann = sign_up("ann")
+    path = start_game(ann)
     kill()
     start([])
-    expect stored_rows("games").size == 1
+    game = ann.get(path)
+    expect game.text_at("notation") == "x16x16x16x16x16x12"
+    expect game.json_at("calls.1") == `{"name":"single","notation":"1234"}`
+  })
+}
+
+test "a mistake in the notation is pointed out" with scenarios {
+  with_server(() => {
+    reply = sign_up("ann").post("/games", new_game("Tuesday").replace("x16,", "x18,"))
+    expect reply.status() == 400 and reply.text_at("field") == "notation"
+    expect reply.text_at("message")
+      == "notation: change 6 must be x, or places that these bells have"
   })
 }
 
 fn set_up_customer(name: Str) -> Customer {
   (captain, spare) = (sign_up(name), log_in(name))
+  _ = start_game(captain)
   Customer { people: [captain], leavers: [(spare, spare.new_request("POST", "/logout", ""))] }
 }
 

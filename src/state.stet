@@ -1,4 +1,5 @@
 // The stored games, and the rules that every change to them has to pass.
+import error
 import server/saved_state { Tx }
 import server/store
 import ./game { Game }
@@ -16,6 +17,13 @@ pub type State { games: store.Table<Text, Game, store.InMemory, GameIndexes> = s
 pub State is store.Tables
 
 pub const database = saved_state.Database<State>.new()
+
+// A game that the member isn't part of gets 404, as if it didn't exist.
+pub fn State.game(self, member: Str, id: Str) -> Game {
+  game = error.found(@games.get(id))
+  if game.captain != member { fail error.not_found() }
+  game
+}
 
 pub fn State.save(edit self, id: Str, take game: Game) { @games.put(id, game) }
 

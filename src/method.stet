@@ -1,0 +1,77 @@
+// A method is the captain's repeating pattern of swaps, along with the calls that vary it. One pass
+// of the pattern is a lead.
+import error
+import json { Json }
+import server/store
+import ./notation
+import ./rows { Change, Stage }
+
+const max_calls = 16
+
+pub type CallName = Text
+  where 1 <= it.size <= 20 and it.bytes.all(b => b is 'a'..='z' | '0'..='9' | '-'),
+    "must be 1 to 20 lower-case letters, digits or hyphens"
+
+// A call's changes are rung in place of the last changes of a lead.
+pub data Call { name: CallName, changes: List<Change> }
+
+// The first of `calls` is "plain", which replaces nothing.
+pub type Method {
+  pub readonly stage: Stage,
+  pub readonly pattern: List<Change>,
+  pub readonly calls: List<Call>,
+}
+  claim @pattern.size >= 1
+  claim every call in @calls { call.changes.size <= @pattern.size }
+
+pub Method is store.Row
+pub Method is Equal
+
+// A call as the captain writes it.
+pub data WrittenCall is Json { name: CallName, notation: Text }
+
+// Fails with a 400 that names the field at fault.
+pub fn Method.new(stage: Stage, text: Str, written: [WrittenCall]) -> Method {
+  pattern = read_changes(stage, text, "notation")
+  if written.size > max_calls { fail mistake("calls", "must have at most {max_calls} calls") }
+
+  var calls: List<Call> = [Call { name: "plain", changes: [] }]
+  for at, call in written {
+    if calls.any(other => other.name == call.name) {
+      fail mistake("calls[{at}].name", "must differ from \"plain\" and from the other calls")
+    }
+
+    field = "calls[{at}].notation"
+    changes = read_changes(stage, call.notation, field)
+    if changes.size > pattern.size { fail mistake(field, "has more changes than a lead does") }
+    calls.push(Call { name: call.name, changes })
+  }
+
+  Method { stage, pattern, calls }
+}
+
+fn read_changes(stage: Stage, text: Str, field: Str) -> List<Change> {
+  notation.parse(stage, text) catch e {
+    fail mistake(field, "change {e.change} {e.mistake.advice}")
+  }
+}
+
+fn mistake(field: Str, reason: error.Sentence) -> error.Error {
+  error.with_field(error.bad_request(reason, code: "bad_method"), field)
+}
+
+pub fn Method.find_call(self, name: Str) -> Size? { @calls.find_where(call => call.name == name) }
+
+// Returns the changes of a lead that ends with the call at this position in `calls`.
+pub fn Method.lead(self, call: Size) -> List<Change> {
+  require call < @calls.size
+  claim result.size == @pattern.size
+
+  ending = @calls[call].changes
+  @pattern.first_items(@pattern.size - ending.size) + ending
+}
+
+// Returns the captain's calls, which leaves out "plain".
+pub fn Method.written_calls(self) -> List<WrittenCall> {
+  @calls[1..].map(call => WrittenCall { name: call.name, notation: notation.write(call.changes) })
+}
