@@ -20,8 +20,7 @@ pub type Method {
   pub readonly stage: Stage,
   pub readonly pattern: List<Change>,
   pub readonly calls: List<Call>,
-}
-  claim @pattern.size >= 1
+} where pattern.size >= 1
   claim every call in @calls { call.changes.size <= @pattern.size }
 
 pub Method is store.Row
@@ -74,4 +73,16 @@ pub fn Method.lead(self, call: Size) -> List<Change> {
 // Returns the captain's calls, which leaves out "plain".
 pub fn Method.written_calls(self) -> List<WrittenCall> {
   @calls[1..].map(call => WrittenCall { name: call.name, notation: notation.write(call.changes) })
+}
+
+// Where a row is rung. Both count from 1.
+pub data Position { lead: Int, change: Int }
+
+// Finds a row by its number. The opening rounds, which is row 0, isn't in any lead.
+pub fn Method.position(self, number: Int) -> Position {
+  require number >= 1
+  claim 1 <= result.change <= @pattern.size
+  claim (result.lead - 1) * @pattern.size + result.change == number
+
+  Position { lead: (number - 1) / @pattern.size + 1, change: (number - 1) % @pattern.size + 1 }
 }

@@ -1,0 +1,106 @@
+import ./examples { called, grandsire_doubles, plain_bob_minor, with_bob_and_single }
+import ./method { Position }
+
+test "a plain course of Bob Minor has its well-known lead heads" {
+  course = called(plain_bob_minor(), "ppppp")
+  heads = [12, 24, 36, 48, 60].map(number => course.touch.rows[number].text())
+  expect heads == ["135264", "156342", "164523", "142635", "123456"]
+  expect course.status() == :home
+}
+
+test "the standard extents ring every row once" {
+  minor = called(plain_bob_minor(), "bpppbbppppbpppbbppppbpppbbppps".repeat(2))
+  expect minor.status() == :home and minor.length() == 720
+
+  doubles = called(grandsire_doubles(), "pbpbps".repeat(2))
+  expect doubles.status() == :home and doubles.length() == 120
+}
+
+test "a repeat is found by its lead and its change" {
+  // The third bob goes back to where the first was called.
+  var touch = called(plain_bob_minor(), "pbb")
+  expect touch.ring(1) fails :repeat(Repeat { first: 12, again: 48, .. })
+  expect touch.method.position(12) == Position { lead: 1, change: 12 }
+  expect touch.method.position(13) == Position { lead: 2, change: 1 }
+}
+
+test "a composition is stuck when every call would repeat a row" {
+  expect called(plain_bob_minor(), "p").status() == :ringing
+  expect Composition(Method(4, "x14.14x", [])).status() == :stuck
+}
+
+// The model holds rows as text, and reads the places straight from the notation.
+fn model_next(row: Str, places: Str) -> Text {
+  var next = "", at = 0
+  while at < row.size {
+    if places.contains("{at + 1}") {
+      next.add(row[at..at + 1])
+      at += 1
+    } else {
+      next.add("{row[at + 1..at + 2]}{row[at..at + 1]}")
+      at += 2
+    }
+  }
+
+  next
+}
+
+type Outcome = rung(List<Text>) | repeats(Text, Int, Int)
+
+fn model_ring(so_far: [Text], lead: [Text]) -> Outcome {
+  var all = copy so_far
+  for places in lead {
+    row = model_next(all[all.size - 1], places)
+    if row == all[0] { return :rung(all + [row]) }
+    if all.find(row) is some(first) { return :repeats(row, first, all.size) }
+    all.push(row)
+  }
+
+  :rung(all)
+}
+
+const changes_on_five: List<Text> = ["1", "3", "5", "123", "125", "145", "345"]
+
+type Pick = Int where 0 <= it < 7
+type Choice = Int where 0 <= it < 3
+
+test "any method and calls ring as the model does" (
+  picks: List<Pick>,
+  bob: Pick,
+  single: (Pick, Pick),
+  choices: List<Choice>,
+) {
+  pattern = ["5", "1"] + picks.first_items(6).map(pick => changes_on_five[pick])
+  endings: List<List<Text>> = [
+    [],
+    [changes_on_five[bob]],
+    [changes_on_five[single.0], changes_on_five[single.1]],
+  ]
+  leads = endings.map(ending => pattern[..pattern.size - ending.size] + ending)
+  method = with_bob_and_single(5, pattern.join("."), endings[1].join("."), endings[2].join("."))
+
+  var composition = Composition(method), model: List<Text> = ["12345"]
+  for choice in choices {
+    match model_ring(model, leads[choice]) {
+      :rung(all) => {
+        expect composition.refusal(choice) is none
+        composition.ring(choice)
+        model = all
+      }
+      :repeats(row, first, again) => {
+        expect composition.refusal(choice) is some(:repeat(_))
+        expect composition.ring(choice) fails :repeat(repeat)
+          and (repeat.row.text(), repeat.first, repeat.again) == (row, first, again)
+      }
+    }
+
+    expect composition.touch.rows.map(row => row.text()) == model
+    if model.size > 1 and model.last() == "12345" {
+      expect composition.status() == :home
+      return
+    }
+
+    is_stuck = leads.all(lead => model_ring(model, lead) is :repeats(..))
+    expect composition.status() == if is_stuck { :stuck } else { :ringing }
+  }
+}
