@@ -1,8 +1,66 @@
 // One game: who is playing it, and what they have called.
+import server/store
+import ./composition { Composition, Status }
 import ./method { Method }
+
+const max_seats = 32
 
 pub type Title = Text
   where 1 <= it.char_count() <= 80 and not it.chars.any(c => c.is_unsafe_to_print()),
     "must be one line of 1 to 80 characters"
 
-pub data Game { title: Title, captain: Text, method: Method }
+// A ringer's place in the order of turns. `member` is their account's id.
+pub data Seat { member: Text }
+
+// Who called a lead, and what. These are positions in the game's seats and in its method's calls.
+pub data Turn { seat: Size, call: Size }
+
+// Rows aren't stored, since `composition` rings them again from the turns. `status` is that
+// composition's, and is kept here so that a list of games doesn't have to ring them all.
+pub type Game {
+  pub readonly title: Title,
+  pub readonly captain: Text,
+  pub readonly invitation: Text,
+  pub readonly method: Method,
+  pub readonly seats: List<Seat> = [],
+  pub readonly turns: List<Turn> = [],
+  pub readonly status: Status,
+}
+
+pub Game is store.Row
+pub Game is Equal
+
+pub table Denial | status: u16 | message: Literal {
+  finished       | 409         | "The bells are home, so this game is over."
+  band_full      | 409         | "This game has no room for another ringer."
+}
+
+// The captain has the first seat. Whoever is told `invitation` may take the next.
+pub fn Game.new(title: Title, captain: Str, invitation: Str, method: Method) -> Game {
+  seats: List<Seat> = [Seat { member: captain }]
+  Game { title, captain, invitation, method, seats, status: Composition(method).status() }
+}
+
+pub fn Game.composition(self) -> Composition { Composition(@method, @turns.map(turn => turn.call)) }
+
+// Whether the member may see this game.
+pub fn Game.includes(self, member: Str) -> Bool {
+  @captain == member or @seats.any(seat => seat.member == member)
+}
+
+// Returns the seat whose turn it is, or none if no call can be made.
+pub fn Game.next_seat(self) -> Size? {
+  if @status is not :ringing or @seats.is_empty() { return none }
+  last = @turns.last() else return 0
+  (last.seat + 1) % @seats.size
+}
+
+pub fn Game.next_ringer(self) -> Text? { @seats[try @next_seat()].member }
+
+// Gives the member a seat, unless they have one.
+pub fn Game.join(edit self, member: Str) {
+  if @seats.any(seat => seat.member == member) { return }
+  if @status is :home { fail Denial.finished }
+  if @seats.size >= max_seats { fail Denial.band_full }
+  @seats.push(Seat { member })
+}

@@ -30,10 +30,14 @@ fn new_game(title: Str) -> Text {
     .finish()
 }
 
-// Starts a game, and returns its path.
-fn start_game(captain: TestClient) -> Text {
-  id = captain.post("/games", new_game("{captain.name}'s game")).text_at("id")
-  "/games/{id}"
+// Starts a game, has the others join it in order, and returns its path.
+fn start_game(captain: TestClient, others: [TestClient] = []) -> Text {
+  game = captain.post("/games", new_game("{captain.name}'s game"))
+  for ringer in others {
+    expect ringer.post("/invitations/{game.text_at("invitation")}", "").status() == 200
+  }
+
+  "/games/{game.text_at("id")}"
 }
 
 test "a game survives a crash" with scenarios {
@@ -57,15 +61,57 @@ test "a mistake in the notation is pointed out" with scenarios {
   })
 }
 
+test "a method that can't be rung for one lead is refused" with scenarios {
+  with_server(() => {
+    body = new_game("Tuesday").replace("x16x16x16,12", "x16.16x")
+    expect sign_up("ann").post("/games", body).text_at("field") == "notation"
+  })
+}
+
+test "the band sees a game, and nobody else does" with scenarios {
+  with_server(() => {
+    (ann, bo, cy) = (sign_up("ann"), sign_up("bo"), sign_up("cy"))
+    path = start_game(ann, [bo, bo])
+    for client in [ann, bo] {
+      game = client.get(path)
+      expect game.int_at("ringers.size") == 2 and game.text_at("ringers.1.name") == "bo"
+      expect game.contains("invitation") == (client.name == "ann")
+      expect client.get("/games").int_at("games.size") == 1
+    }
+
+    expect cy.get(path).status() == 404 and cy.get("/games").int_at("games.size") == 0
+    expect cy.post("/invitations/guess", "").status() == 404
+    expect anonymous().get(path).status() == 401
+  })
+}
+
+test "games are listed in pages, newest first" with scenarios {
+  with_server(() => {
+    ann = sign_up("ann")
+    for title in ["A", "B", "C"] { _ = ann.post("/games", new_game(title)) }
+    first = ann.get("/games?limit=2")
+    expect first.text_at("games.0.title") == "C" and first.text_at("games.1.title") == "B"
+    second = ann.get("/games?limit=2&from={first.text_at("next")}")
+    expect second.text_at("games.0.title") == "A" and second.json_at("next") == "null"
+  })
+}
+
 fn set_up_customer(name: Str) -> Customer {
-  (captain, spare) = (sign_up(name), log_in(name))
-  _ = start_game(captain)
-  Customer { people: [captain], leavers: [(spare, spare.new_request("POST", "/logout", ""))] }
+  (captain, spare, ringer) = (sign_up(name), log_in(name), sign_up("{name}-ringer"))
+  _ = start_game(captain, [ringer])
+  Customer {
+    people: [captain, ringer],
+    leavers: [(spare, spare.new_request("POST", "/logout", ""))],
+  }
 }
 
 test "no route shows or changes another band's games" with scenarios {
   set_time_limit(5m)
-  access_test.run(with_server, set_up_customer)
+
+  // An invitation works for whoever has been told it.
+  access_test.run(with_server, set_up_customer, [
+    :shared_input("POST /invitations/:invitation", "invitation"),
+  ])
 }
 
 test "no sequence of requests breaks a rule" (seed: request_search.Seed) with scenarios {

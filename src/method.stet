@@ -1,8 +1,8 @@
 // A method is the captain's repeating pattern of swaps, along with the calls that vary it. One pass
 // of the pattern is a lead.
-import error
 import json { Json }
 import server/store
+import ./bad_input { bad_field }
 import ./notation
 import ./rows { Change, Stage }
 
@@ -32,17 +32,19 @@ pub data WrittenCall is Json { name: CallName, notation: Text }
 // Fails with a 400 that names the field at fault.
 pub fn Method.new(stage: Stage, text: Str, written: [WrittenCall]) -> Method {
   pattern = read_changes(stage, text, "notation")
-  if written.size > max_calls { fail mistake("calls", "must have at most {max_calls} calls") }
+  if written.size > max_calls {
+    fail bad_field("calls", "must have at most {max_calls} calls")
+  }
 
   var calls: List<Call> = [Call { name: "plain", changes: [] }]
   for at, call in written {
     if calls.any(other => other.name == call.name) {
-      fail mistake("calls[{at}].name", "must differ from \"plain\" and from the other calls")
+      fail bad_field("calls[{at}].name", "must differ from \"plain\" and from the other calls")
     }
 
     field = "calls[{at}].notation"
     changes = read_changes(stage, call.notation, field)
-    if changes.size > pattern.size { fail mistake(field, "has more changes than a lead does") }
+    if changes.size > pattern.size { fail bad_field(field, "has more changes than a lead does") }
     calls.push(Call { name: call.name, changes })
   }
 
@@ -51,12 +53,8 @@ pub fn Method.new(stage: Stage, text: Str, written: [WrittenCall]) -> Method {
 
 fn read_changes(stage: Stage, text: Str, field: Str) -> List<Change> {
   notation.parse(stage, text) catch e {
-    fail mistake(field, "change {e.change} {e.mistake.advice}")
+    fail bad_field(field, "change {e.change} {e.mistake.advice}")
   }
-}
-
-fn mistake(field: Str, reason: error.Sentence) -> error.Error {
-  error.with_field(error.bad_request(reason, code: "bad_method"), field)
 }
 
 pub fn Method.find_call(self, name: Str) -> Size? { @calls.find_where(call => call.name == name) }

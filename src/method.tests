@@ -1,3 +1,4 @@
+import error
 import ./examples
 
 fn lead_with(method: Method, name: Str) -> Text? {

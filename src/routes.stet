@@ -1,30 +1,72 @@
 // The routes for games.
+import codec
+import error
 import json { Json }
 import server/http { Created, Reply, Request, Response, SignedIn }
 import server/verbs { Verbs }
-import ./game { Game, Title }
+import ./bad_input { bad_field }
+import ./game { Denial, Game, Title }
 import ./method { Method, WrittenCall }
 import ./rows { Stage }
 import ./state { database }
-import ./views { GameView }
+import ./views { GameView, Summary }
 
 pub fn add_routes(edit router: http.Router<Text>) {
   router.write("POST /games", create)
+  router.read("GET /games", list)
   router.read("GET /games/:id", show)
+  router.write("POST /invitations/:invitation", join)
 }
 
 data NewGame is Json { title: Title, bells: Stage, notation: Text, calls: List<WrittenCall> }
 
 fn create(caller: SignedIn<Text>, request: Request, new: NewGame) -> Response {
-  method = Method(new.bells, new.notation, new.calls)
+  game = Game(new.title, caller.id, new_invitation(), Method(new.bells, new.notation, new.calls))
+  if game.status is :stuck {
+    fail bad_field("notation", "repeats a row in its first lead, whatever is called")
+  }
+
   database.write(request, caller, (state, tx) => {
     id = tx.new_id()
-    game = Game { title: new.title, captain: tx.user_id, method }
     state.save(id, game)
-    Created(views.of_game(id, game)).respond()
+    Created(views.of_game(tx.members, tx.user_id, id, game)).respond()
+  })
+}
+
+fn new_invitation() -> Text { codec.hex(Random.bytes(16)) }
+
+fn join(caller: SignedIn<Text>, request: Request, invitation: Str) -> Response {
+  database.write(request, caller, (state, tx) => {
+    (id, found) = state.game_inviting(invitation)
+    var game = copy found
+    game.join(tx.user_id) catch denial { fail denied(denial) }
+    state.save(id, game)
+    http.json_of(200, views.of_game(tx.members, tx.user_id, id, game))
+  })
+}
+
+fn denied(denial: Denial) -> error.Error {
+  error.new(denial.status, "{denial.message}", code: "{denial}")
+}
+
+type PageSize = Int where 1 <= it <= 200
+data Wanted is http.Query { from: Text = "", limit: PageSize = 50 }
+
+data GameList { games: List<Summary>, next: Text? }
+GameList is Json { writes_null = true }
+
+fn list(caller: SignedIn<Text>, request: Request, wanted: Wanted) -> GameList {
+  people = database.members()
+  database.read(request, state => {
+    page = state.page_of_games(caller.id, wanted.from, wanted.limit, (id, game) => {
+      views.summary(people, id, game)
+    })
+
+    GameList { games: page.items, next: page.next }
   })
 }
 
 fn show(caller: SignedIn<Text>, request: Request, id: Str) -> GameView {
-  database.read(request, state => views.of_game(id, state.game(caller.id, id)))
+  people = database.members()
+  database.read(request, state => views.of_game(people, caller.id, id, state.game(caller.id, id)))
 }

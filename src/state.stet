@@ -6,10 +6,19 @@ import ./game { Game }
 
 const max_games_per_captain = 200
 
-data GameIndexes { captain: store.Index<Text> }
+data GameIndexes {
+  captain: store.Index<Text>,
+  member: store.Index<Text>,
+  invitation: store.Index<Text>,
+}
 
 GameIndexes is store.Indexes<Text, Game> {
-  fn add_keys(edit self, _id: Text, game: Game) { @captain.add(game.captain) }
+  fn add_keys(edit self, _id: Text, game: Game) {
+    @captain.add(game.captain)
+    @member.add(game.captain)
+    for seat in game.seats { @member.add(seat.member) }
+    @invitation.add_unique(game.invitation)
+  }
 }
 
 // The table is private, so that other modules reach a game only through the methods below.
@@ -20,9 +29,28 @@ pub const database = saved_state.Database<State>.new()
 
 // A game that the member isn't part of gets 404, as if it didn't exist.
 pub fn State.game(self, member: Str, id: Str) -> Game {
+  claim if succeeds { result.includes(member) }
+
   game = error.found(@games.get(id))
-  if game.captain != member { fail error.not_found() }
+  if not game.includes(member) { fail error.not_found() }
   game
+}
+
+// Returns the game that has this invitation, with its id.
+pub fn State.game_inviting(self, invitation: Str) -> (Text, Game) {
+  error.found(@games.find(it => it.invitation, invitation))
+}
+
+// Lists the games that the member is part of, newest first.
+pub fn State.page_of_games<T: Owned>(
+  self,
+  member: Str,
+  cursor: Str,
+  limit: Int,
+  describe: fn(Text, Game) -> T,
+) -> store.Page<T> {
+  walk = @games.all_with_key(it => it.member, member).reversed()
+  walk.page<T>(cursor, limit, (id, game) => describe(id, game))
 }
 
 pub fn State.save(edit self, id: Str, take game: Game) { @games.put(id, game) }

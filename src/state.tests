@@ -2,9 +2,7 @@
 // would notice if a rule were weakened.
 import ./examples
 
-fn game_of(captain: Str) -> Game {
-  Game { title: "Tuesday", captain, method: examples.plain_bob_minor() }
-}
+fn game_of(captain: Str) -> Game { Game("Tuesday", captain, "code", examples.plain_bob_minor()) }
 
 // Returns whether the rules let `user_id` make this edit, when Ann is captain of the game "g".
 fn is_allowed(user_id: Str, make_edit: fn(edit State)) -> Bool {
