@@ -1,5 +1,6 @@
 // A composition is a method, the call that was chosen for each lead, and the rows that those give.
 import ./method { Method }
+import ./rows { Row }
 import ./touch { Repeat, Touch, is_first_repeat }
 
 // The number of rows on eight bells, and the most that a band has ever rung.
@@ -34,6 +35,14 @@ pub fn Composition.new(method: Method, calls: [Size] = []) -> Composition {
 
 // The number of changes so far, which doesn't count the opening rounds.
 pub fn Composition.length(self) -> Int { @touch.rows.size - 1 }
+
+// Returns the rows of a lead that has been rung. Leads count from 0 here.
+pub fn Composition.rows_of(self, lead: Size) -> [Row] {
+  require lead < @calls.size
+
+  start = 1 + lead * @method.pattern.size
+  @touch.rows[start..].first_items(@method.pattern.size)
+}
 
 // Returns why the next lead can't be rung with this call, or none if it can.
 pub fn Composition.refusal(self, call: Size) -> Refusal? {

@@ -32,6 +32,10 @@ pub Game is Equal
 
 pub table Denial | status: u16 | message: Literal {
   finished       | 409         | "The bells are home, so this game is over."
+  stuck          | 409         | "No call can be rung from here. The captain can take leads back."
+  not_your_turn  | 409         | "It isn't your turn."
+  moved_on       | 409         | "The bells aren't at that row now. Look at the game again."
+  unknown_call   | 400         | "This game has no call of that name."
   band_full      | 409         | "This game has no room for another ringer."
 }
 
@@ -63,4 +67,34 @@ pub fn Game.join(edit self, member: Str) {
   if @status is :home { fail Denial.finished }
   if @seats.size >= max_seats { fail Denial.band_full }
   @seats.push(Seat { member })
+}
+
+// Plays the member's turn, and returns the composition as it now is. It fails with a Denial, or
+// with the composition's Refusal. If `from` is given, it has to be the last row so far.
+pub fn Game.play(edit self, member: Str, call_name: Str, from: Str? = none) -> Composition {
+  claim if succeeds {
+    (old self).next_ringer() is some(ringer) and ringer == member
+  }
+
+  claim if succeeds {
+    @turns.size == old @turns.size + 1 and @turns[..@turns.size - 1] == old @turns
+  }
+
+  claim if fails { identical(self, old self) }
+
+  if @status is :home { fail Denial.finished }
+  if @status is :stuck { fail Denial.stuck }
+  seat = @next_seat() else fail Denial.not_your_turn
+  if @seats[seat].member != member { fail Denial.not_your_turn }
+  call = @method.find_call(call_name) else fail Denial.unknown_call
+
+  var composition = @composition()
+  if from is some(row) and row.upper_ascii() != composition.touch.last_row().text() {
+    fail Denial.moved_on
+  }
+
+  composition.ring(call)
+  @turns.push(Turn { seat, call })
+  @status = composition.status()
+  composition
 }

@@ -1,8 +1,11 @@
 // These tests run the real server on a simulated network, disk and clock.
 import json
+import tasks
 import server/access_test { Customer }
 import server/request_search
-import server/scenarios { TestClient, anonymous, as_user, day, kill, start, stored_rows, wait }
+import server/scenarios {
+  Reply, TestClient, anonymous, as_user, day, kill, start, stored_rows, wait,
+}
 import ./method { WrittenCall }
 
 fn with_server(scenario: fn()) { scenarios.run(main, scenario) }
@@ -38,6 +41,17 @@ fn start_game(captain: TestClient, others: [TestClient] = []) -> Text {
   }
 
   "/games/{game.text_at("id")}"
+}
+
+fn call(ringer: TestClient, path: Str, name: Str) -> Reply {
+  ringer.post("{path}/leads", json.object().put("call", name).finish())
+}
+
+// The band makes these calls in turn, starting with its first ringer.
+fn call_in_turn(band: [TestClient], path: Str, names: Str) {
+  for at, name in names.words().list() {
+    expect call(band[at % band.size], path, name).status() == 201
+  }
 }
 
 test "a game survives a crash" with scenarios {
@@ -96,9 +110,86 @@ test "games are listed in pages, newest first" with scenarios {
   })
 }
 
+test "ringers take turns until the bells are home" with scenarios {
+  with_server(() => {
+    (ann, bo) = (sign_up("ann"), sign_up("bo"))
+    path = start_game(ann, [bo])
+    expect call(bo, path, "bob").text_at("error") == "not_your_turn"
+    expect call(ann, path, "extreme").text_at("error") == "unknown_call"
+
+    first = call(ann, path, "bob")
+    expect first.text_at("rows.0") == "214365" and first.text_at("rung.ends") == "123564"
+    expect first.text_at("turn") == "bo"
+    call_in_turn([bo, ann], path, "bob bob")
+
+    game = bo.get(path)
+    expect game.text_at("status") == "home" and game.int_at("length") == 36
+    expect game.text_at("leads.1.ringer") == "bo" and game.json_at("turn") == "null"
+    expect call(each(ann, bo), path, "plain").text_at("error") == "finished"
+  })
+}
+
+test "a refused call names the row and where it was first rung, and changes nothing"
+    with scenarios {
+  with_server(() => {
+    (ann, bo) = (sign_up("ann"), sign_up("bo"))
+    path = start_game(ann, [bo])
+    call_in_turn([ann, bo], path, "plain bob bob")
+    before = bo.get(path).body
+
+    refused = call(bo, path, "bob")
+    expect refused.status() == 409 and refused.text_at("row") == "135264"
+    expect refused.json_at("first_rung") == `{"number":12,"lead":1,"change":12}`
+    expect refused.json_at("repeated_at") == `{"number":48,"lead":4,"change":12}`
+    expect refused.text_at("message")
+      == "That call would repeat 135264, first rung at row 12, which is change 12 of lead 1."
+    expect bo.get(path).body == before
+    expect call(bo, path, "plain").status() == 201
+  })
+}
+
+test "a call from a row that the bells have left is refused" with scenarios {
+  with_server(() => {
+    ann = sign_up("ann")
+    path = start_game(ann)
+    body = `{"call":"bob","from":"123456"}`
+    expect ann.post("{path}/leads", body).status() == 201
+    expect ann.post("{path}/leads", body).text_at("error") == "moved_on"
+  })
+}
+
+test "when several calls arrive together, a turn is played once" with scenarios {
+  with_server(() => {
+    (ann, bo, cy) = (sign_up("ann"), sign_up("bo"), sign_up("cy"))
+    path = start_game(ann, [bo, cy])
+    tries = [(ann, "bob"), (ann, "single"), (cy, "plain")]
+    replies = simulate(only: [], () => tasks.map_index(3, i => call(tries[i].0, path, tries[i].1)))
+    expect replies.map(reply => reply.status()).sorted() == [201, 409, 409]
+
+    winner = if replies[0].status() == 201 { "bob" } else { "single" }
+    game = bo.get(path)
+    expect game.int_at("leads.size") == 1 and game.text_at("leads.0.call") == winner
+  })
+}
+
+test "whatever fails, an accepted call is kept and a retry isn't rung twice" with scenarios {
+  with_server(() => {
+    ann = sign_up("ann")
+    path = start_game(ann)
+    keyed = ann.with_header("idempotency-key", "k")
+    reply = simulate(() => call(keyed, path, "bob"))
+    if reply.end is :status(201) { expect ann.get(path).int_at("leads.size") == 1 }
+
+    expect call(keyed, path, "bob").status() == 201
+    expect ann.get(path).int_at("leads.size") == 1
+  })
+}
+
 fn set_up_customer(name: Str) -> Customer {
   (captain, spare, ringer) = (sign_up(name), log_in(name), sign_up("{name}-ringer"))
-  _ = start_game(captain, [ringer])
+  path = start_game(captain, [ringer])
+  expect captain.post("{path}/leads", `{"call":"bob","from":"123456"}`).status() == 201
+  expect call(ringer, path, "plain").status() == 201
   Customer {
     people: [captain, ringer],
     leavers: [(spare, spare.new_request("POST", "/logout", ""))],

@@ -5,6 +5,7 @@ import json { Json }
 import server/http { Created, Reply, Request, Response, SignedIn }
 import server/verbs { Verbs }
 import ./bad_input { bad_field }
+import ./composition { Refusal, max_length }
 import ./game { Denial, Game, Title }
 import ./method { Method, WrittenCall }
 import ./rows { Stage }
@@ -16,6 +17,7 @@ pub fn add_routes(edit router: http.Router<Text>) {
   router.read("GET /games", list)
   router.read("GET /games/:id", show)
   router.write("POST /invitations/:invitation", join)
+  router.write("POST /games/:id/leads", play)
 }
 
 data NewGame is Json { title: Title, bells: Stage, notation: Text, calls: List<WrittenCall> }
@@ -42,6 +44,28 @@ fn join(caller: SignedIn<Text>, request: Request, invitation: Str) -> Response {
     game.join(tx.user_id) catch denial { fail denied(denial) }
     state.save(id, game)
     http.json_of(200, views.of_game(tx.members, tx.user_id, id, game))
+  })
+}
+
+// `from` is the row that the ringer saw last. It keeps a call from being made twice, or made after
+// the captain has taken a lead back.
+data Choice is Json { call: Text, from: Text? }
+
+fn play(caller: SignedIn<Text>, request: Request, id: Str, choice: Choice) -> Response {
+  database.write(request, caller, (state, tx) => {
+    var game = state.game(tx.user_id, id)
+    composition = game.play(tx.user_id, choice.call, choice.from) catch e {
+      match e {
+        Denial(denial) => fail denied(denial)
+        Refusal(:repeat(repeat)) =>
+          return http.json(409, json.encode(views.of_repeat(game.method, repeat)))
+        Refusal(:too_long) =>
+          fail error.conflict("A game has at most {max_length} changes.", code: "too_long")
+      }
+    }
+
+    state.save(id, game)
+    Created(views.of_last_lead(tx.members, game, composition)).respond()
   })
 }
 

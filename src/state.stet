@@ -75,6 +75,20 @@ pub State is saved_state.Stored {
 
     tx.guard_rule("a game belongs to the captain who started it", by_captain)
 
+    in_turn = games.all_changes(before.games, (_, was, now) => match (was, now) {
+      (none, some(game)) => game.turns.is_empty()
+      (some(earlier), some(later)) => are_fair_turns(earlier, later, tx.user_id)
+      (_, none) => true
+    })
+
+    tx.guard_rule("leads are added one at a time, by the ringer whose turn it is", in_turn)
+
+    same_method = games.all_changes(before.games, (_, was, now) => {
+      was is none or now is none or was?.method == now?.method
+    })
+
+    tx.guard_rule("a game's method never changes", same_method)
+
     within_quota = games.count_by(it => it.captain, tx.user_id) <= max_games_per_captain
     tx.guard_rule(
       "a captain has at most 200 games",
@@ -82,4 +96,12 @@ pub State is saved_state.Stored {
       message: "You are captain of 200 games already. Delete one first.",
     )
   }
+}
+
+fn are_fair_turns(was: Game, now: Game, member: Str) -> Bool {
+  if now.turns == was.turns { return true }
+  seat = was.next_seat() else return false
+  was.seats[seat].member == member
+    and now.turns.last()?.seat == seat
+    and now.turns[..now.turns.size - 1] == was.turns
 }

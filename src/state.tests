@@ -4,10 +4,23 @@ import ./examples
 
 fn game_of(captain: Str) -> Game { Game("Tuesday", captain, "code", examples.plain_bob_minor()) }
 
-// Returns whether the rules let `user_id` make this edit, when Ann is captain of the game "g".
-fn is_allowed(user_id: Str, make_edit: fn(edit State)) -> Bool {
+// Ann's game, after she and Bo have made these calls in turn.
+fn played(calls: [Str]) -> Game {
+  var game = game_of("ann")
+  game.join("bo")
+  for at, call in calls { _ = game.play(["ann", "bo"][at % 2], call) }
+  game
+}
+
+// Returns whether the rules let `user_id` replace one game with the other.
+fn may_replace(user_id: Str, was: Game, now: Game) -> Bool {
+  is_allowed(user_id, was, state => state.save("g", now))
+}
+
+// Returns whether the rules let `user_id` make this edit, when the only game is "g".
+fn is_allowed(user_id: Str, game: Game, make_edit: fn(edit State)) -> Bool {
   var before = State {}
-  before.save("g", game_of("ann"))
+  before.save("g", game)
   var after = copy before, tx = saved_state.fake_tx(user_id, Moment.epoch())
   make_edit(edit after)
   saved_state.run_rules(before, after, edit tx)
@@ -15,15 +28,36 @@ fn is_allowed(user_id: Str, make_edit: fn(edit State)) -> Bool {
 }
 
 test "a game belongs to the captain who started it" {
-  expect is_allowed("ann", state => state.games.remove("g"))
-  expect not is_allowed("bo", state => state.games.remove("g"))
-  expect not is_allowed("bo", state => state.save("h", game_of("ann")))
-  expect not is_allowed("bo", state => state.save("g", game_of("bo")))
+  expect is_allowed("ann", played([]), state => state.games.remove("g"))
+  expect not is_allowed("bo", played([]), state => state.games.remove("g"))
+  expect not is_allowed("bo", played([]), state => state.save("h", game_of("ann")))
+  expect not is_allowed("bo", played([]), state => state.save("g", game_of("bo")))
+}
+
+test "leads are added one at a time, by the ringer whose turn it is" {
+  expect may_replace("bo", played(["bob"]), played(["bob", "plain"]))
+  expect not may_replace("ann", played(["bob"]), played(["bob", "plain"]))
+  expect not may_replace("bo", played(["bob"]), played(["plain", "plain"]))
+  expect not may_replace("bo", played(["bob"]), played(["bob", "plain", "plain", "plain"]))
+  expect not is_allowed("ann", played([]), state => state.save("h", played(["bob"])))
+}
+
+test "a game's method never changes" {
+  other = Game("Tuesday", "ann", "code", examples.grandsire_doubles())
+  expect not may_replace("ann", game_of("ann"), other)
 }
 
 test "a captain has at most 200 games" {
-  expect is_allowed("ann", state => for i in 1..200 { state.save("{i}", game_of("ann")) })
-  expect not is_allowed("ann", state => for i in 1..201 { state.save("{i}", game_of("ann")) })
+  expect is_allowed(
+    "ann",
+    played([]),
+    state => for i in 1..200 { state.save("{i}", game_of("ann")) },
+  )
+  expect not is_allowed(
+    "ann",
+    played([]),
+    state => for i in 1..201 { state.save("{i}", game_of("ann")) },
+  )
 }
 
 test "a removed member's games are deleted, and nobody else's are" {

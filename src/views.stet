@@ -1,9 +1,10 @@
 // What the server says about a game, as JSON.
 import json { Json }
 import server/members { Members }
-import ./composition { Status }
+import ./composition { Composition, Status }
+import ./touch { Repeat }
 import ./game { Game }
-import ./method { WrittenCall }
+import ./method { Method, WrittenCall }
 import ./notation
 
 // Names aren't stored with a game, so one is gone as soon as its account is.
@@ -26,6 +27,8 @@ pub fn summary(people: Members, id: Str, game: Game) -> Summary {
 
 pub data RingerView { name: Text }
 
+pub data LeadView { lead: Int, ringer: Text, call: Text, ends: Text }
+
 pub data GameView {
   id: Text,
   title: Text,
@@ -37,11 +40,15 @@ pub data GameView {
   ringers: List<RingerView>,
   status: Status,
   turn: Text?,
+  length: Int,
+  row: Text,
+  leads: List<LeadView>,
 }
 
 pub GameView is Json { writes_null = true }
 
 pub fn of_game(people: Members, viewer: Str, id: Str, game: Game) -> GameView {
+  composition = game.composition()
   GameView {
     id,
     title: game.title,
@@ -53,5 +60,69 @@ pub fn of_game(people: Members, viewer: Str, id: Str, game: Game) -> GameView {
     ringers: game.seats.map(seat => RingerView { name: name_of(people, seat.member) }),
     status: game.status,
     turn: whose_turn(people, game),
+    length: composition.length(),
+    row: composition.touch.last_row().text(),
+    leads: List.filled_by(game.turns.size, at => of_lead(people, game, composition, at)),
   }
+}
+
+fn of_lead(people: Members, game: Game, composition: Composition, at: Size) -> LeadView {
+  (turn, rows) = (game.turns[at], composition.rows_of(at))
+  LeadView {
+    lead: at + 1,
+    ringer: name_of(people, game.seats[turn.seat].member),
+    call: game.method.calls[turn.call].name,
+    ends: rows[rows.size - 1].text(),
+  }
+}
+
+pub data Played { rung: LeadView, rows: List<Text>, status: Status, turn: Text? }
+pub Played is Json { writes_null = true }
+
+// Describes the lead that has just been rung.
+pub fn of_last_lead(people: Members, game: Game, composition: Composition) -> Played {
+  at = game.turns.size - 1
+  Played {
+    rung: of_lead(people, game, composition, at),
+    rows: composition.rows_of(at).map(row => row.text()),
+    status: game.status,
+    turn: whose_turn(people, game),
+  }
+}
+
+// `number` counts rows from the start, with the opening rounds as 0.
+pub data Whereabouts { number: Int, lead: Int, change: Int }
+
+pub data RepeatView is Json {
+  error: Text = "repeated_row",
+  message: Text,
+  row: Text,
+  first_rung: Whereabouts,
+  repeated_at: Whereabouts,
+}
+
+pub fn of_repeat(method: Method, repeat: Repeat) -> RepeatView {
+  claim result.row == repeat.row.text()
+  claim is_at(result.first_rung, repeat.first, method)
+  claim is_at(result.repeated_at, repeat.again, method)
+
+  (row, first) = (repeat.row.text(), whereabouts(method, repeat.first))
+  place = "row {first.number}, which is change {first.change} of lead {first.lead}"
+  RepeatView {
+    message: "That call would repeat {row}, first rung at {place}.",
+    row,
+    first_rung: first,
+    repeated_at: whereabouts(method, repeat.again),
+  }
+}
+
+fn whereabouts(method: Method, number: Int) -> Whereabouts {
+  position = method.position(number)
+  Whereabouts { number, lead: position.lead, change: position.change }
+}
+
+spec fn is_at(shown: Whereabouts, number: Int, method: Method) -> Bool {
+  shown.number == number
+    and 1 <= shown.change <= method.pattern.size
+    and (shown.lead - 1) * method.pattern.size + shown.change == number
 }
