@@ -1,6 +1,7 @@
 // A composition is a method, the call that was chosen for each lead, and the rows that those give.
 import ./method { Method }
 import ./rows { Row }
+import ./scoring { Points }
 import ./touch { Repeat, Touch, is_first_repeat }
 
 // The number of rows on eight bells, and the most that a band has ever rung.
@@ -42,6 +43,10 @@ pub fn Composition.rows_of(self, lead: Size) -> [Row] {
 
   start = 1 + lead * @method.pattern.size
   @touch.rows[start..].first_items(@method.pattern.size)
+}
+
+pub fn Composition.points_of(self, lead: Size) -> Points {
+  scoring.of_lead(lead + 1, @rows_of(lead))
 }
 
 // Returns why the next lead can't be rung with this call, or none if it can.

@@ -129,6 +129,22 @@ test "ringers take turns until the bells are home" with scenarios {
   })
 }
 
+test "points go to whoever called the lead, and nobody wins before the bells are home"
+    with scenarios {
+  with_server(() => {
+    (ann, bo) = (sign_up("ann"), sign_up("bo"))
+    path = start_game(ann, [bo])
+    call_in_turn([ann, bo], path, "plain plain plain plain")
+    expect not ann.get(path).contains(`"winner":true`)
+
+    expect call(ann, path, "plain").json_at("rung.points") == `{"music":8,"homecoming":10}`
+    game = ann.get(path)
+    expect game.int_at("ringers.0.points") == 6 + 10 + 18
+      and game.json_at("ringers.0.winner") == "true"
+    expect game.int_at("ringers.1.points") == 0 + 8 and game.json_at("ringers.1.winner") == "false"
+  })
+}
+
 test "a refused call names the row and where it was first rung, and changes nothing"
     with scenarios {
   with_server(() => {

@@ -6,6 +6,8 @@ import ./touch { Repeat }
 import ./game { Game }
 import ./method { Method, WrittenCall }
 import ./notation
+import ./scoring { Points }
+import ./standings
 
 // Names aren't stored with a game, so one is gone as soon as its account is.
 pub fn name_of(people: Members, member: Str) -> Text { people.get(member)?.name else "(departed)" }
@@ -25,9 +27,9 @@ pub fn summary(people: Members, id: Str, game: Game) -> Summary {
   }
 }
 
-pub data RingerView { name: Text }
+pub data RingerView { name: Text, points: Int, winner: Bool }
 
-pub data LeadView { lead: Int, ringer: Text, call: Text, ends: Text }
+pub data LeadView { lead: Int, ringer: Text, call: Text, ends: Text, points: Points }
 
 pub data GameView {
   id: Text,
@@ -57,13 +59,23 @@ pub fn of_game(people: Members, viewer: Str, id: Str, game: Game) -> GameView {
     bells: game.method.stage,
     notation: notation.write(game.method.pattern),
     calls: game.method.written_calls(),
-    ringers: game.seats.map(seat => RingerView { name: name_of(people, seat.member) }),
+    ringers: of_ringers(people, game, composition),
     status: game.status,
     turn: whose_turn(people, game),
     length: composition.length(),
     row: composition.touch.last_row().text(),
     leads: List.filled_by(game.turns.size, at => of_lead(people, game, composition, at)),
   }
+}
+
+fn of_ringers(people: Members, game: Game, composition: Composition) -> List<RingerView> {
+  var ringers = List<RingerView>()
+  for at, standing in standings.of_game(game, composition) {
+    name = name_of(people, game.seats[at].member)
+    ringers.push(RingerView { name, points: standing.points, winner: standing.is_winner })
+  }
+
+  ringers
 }
 
 fn of_lead(people: Members, game: Game, composition: Composition, at: Size) -> LeadView {
@@ -73,6 +85,7 @@ fn of_lead(people: Members, game: Game, composition: Composition, at: Size) -> L
     ringer: name_of(people, game.seats[turn.seat].member),
     call: game.method.calls[turn.call].name,
     ends: rows[rows.size - 1].text(),
+    points: composition.points_of(at),
   }
 }
 
