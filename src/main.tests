@@ -164,6 +164,21 @@ test "a refused call names the row and where it was first rung, and changes noth
   })
 }
 
+test "a game shows what each call would do next" with scenarios {
+  with_server(() => {
+    ann = sign_up("ann")
+    path = start_game(ann)
+    call_in_turn([ann], path, "plain bob bob")
+    game = ann.get(path)
+    expect game.text_at("choices.1.refusal") == call(ann, path, "bob").text_at("message")
+
+    rung = call(ann, path, "single")
+    expect game.text_at("choices.2.call") == "single"
+    expect game.text_at("choices.2.ends") == rung.text_at("rung.ends")
+    expect game.json_at("choices.2.points") == rung.json_at("rung.points")
+  })
+}
+
 test "a call from a row that the bells have left is refused" with scenarios {
   with_server(() => {
     ann = sign_up("ann")

@@ -1,7 +1,7 @@
 // What the server says about a game, as JSON.
 import json { Json }
 import server/members { Members }
-import ./composition { Composition, Status }
+import ./composition { Composition, Refusal, Status, max_length }
 import ./touch { Repeat }
 import ./game { Game }
 import ./method { Method, WrittenCall }
@@ -31,6 +31,15 @@ pub data RingerView { name: Text, points: Int, winner: Bool }
 
 pub data LeadView { lead: Int, ringer: Text, call: Text, ends: Text, points: Points }
 
+// What a call would do next. It has `ends` and `points` if it can be rung, and `refusal` if it
+// can't.
+pub data ChoiceView {
+  call: Text,
+  ends: Text? = none,
+  points: Points? = none,
+  refusal: Text? = none,
+}
+
 pub data GameView {
   id: Text,
   title: Text,
@@ -44,6 +53,7 @@ pub data GameView {
   turn: Text?,
   length: Int,
   row: Text,
+  choices: List<ChoiceView>,
   leads: List<LeadView>,
 }
 
@@ -64,7 +74,31 @@ pub fn of_game(people: Members, viewer: Str, id: Str, game: Game) -> GameView {
     turn: whose_turn(people, game),
     length: composition.length(),
     row: composition.touch.last_row().text(),
+    choices: choices(composition),
     leads: List.filled_by(game.turns.size, at => of_lead(people, game, composition, at)),
+  }
+}
+
+fn choices(composition: Composition) -> List<ChoiceView> {
+  if composition.touch.is_home() { return [] }
+  List.filled_by(composition.method.calls.size, call => of_choice(composition, call))
+}
+
+fn of_choice(composition: Composition, call: Size) -> ChoiceView {
+  name = composition.method.calls[call].name
+  if composition.refusal(call) is some(refusal) {
+    return ChoiceView { call: name, refusal: explain(composition.method, refusal) }
+  }
+
+  rows = composition.touch.expand(composition.method.lead(call))
+  points = scoring.of_lead(composition.calls.size + 1, rows)
+  ChoiceView { call: name, ends: rows[rows.size - 1].text(), points }
+}
+
+fn explain(method: Method, refusal: Refusal) -> Text {
+  match refusal {
+    :repeat(repeat) => of_repeat(method, repeat).message
+    :too_long => "That call would take the game past {max_length} changes."
   }
 }
 
