@@ -32,10 +32,11 @@ pub Game is Equal
 
 pub table Denial | status: u16 | message: Literal {
   finished       | 409         | "The bells are home, so this game is over."
-  stuck          | 409         | "No call can be rung from here. The captain can take leads back."
   not_your_turn  | 409         | "It isn't your turn."
   moved_on       | 409         | "The bells aren't at that row now. Look at the game again."
   unknown_call   | 400         | "This game has no call of that name."
+  not_captain    | 403         | "Only the captain can do that."
+  not_last_lead  | 409         | "Only the last lead can be taken back."
   band_full      | 409         | "This game has no room for another ringer."
 }
 
@@ -52,9 +53,9 @@ pub fn Game.includes(self, member: Str) -> Bool {
   @captain == member or @seats.any(seat => seat.member == member)
 }
 
-// Returns the seat whose turn it is, or none if no call can be made.
+// Returns the seat whose turn it is, or none once the game is over.
 pub fn Game.next_seat(self) -> Size? {
-  if @status is not :ringing or @seats.is_empty() { return none }
+  if @status is :home or @seats.is_empty() { return none }
   last = @turns.last() else return 0
   (last.seat + 1) % @seats.size
 }
@@ -83,7 +84,6 @@ pub fn Game.play(edit self, member: Str, call_name: Str, from: Str? = none) -> C
   claim if fails { identical(self, old self) }
 
   if @status is :home { fail Denial.finished }
-  if @status is :stuck { fail Denial.stuck }
   seat = @next_seat() else fail Denial.not_your_turn
   if @seats[seat].member != member { fail Denial.not_your_turn }
   call = @method.find_call(call_name) else fail Denial.unknown_call
@@ -97,4 +97,20 @@ pub fn Game.play(edit self, member: Str, call_name: Str, from: Str? = none) -> C
   @turns.push(Turn { seat, call })
   @status = composition.status()
   composition
+}
+
+// Takes back the last lead, which `number` has to name so that a repeated request can't take two.
+pub fn Game.take_back(edit self, member: Str, number: Int) {
+  claim if succeeds { member == @captain and old @status is not :home }
+  claim if succeeds {
+    @turns.size == number - 1 and @turns == (old @turns)[..number - 1]
+  }
+
+  claim if fails { identical(self, old self) }
+
+  if member != @captain { fail Denial.not_captain }
+  if @status is :home { fail Denial.finished }
+  if @turns.is_empty() or number != @turns.size { fail Denial.not_last_lead }
+  _ = @turns.pop()
+  @status = :ringing  // That lead's call can be rung from here, if no other can.
 }

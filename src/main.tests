@@ -189,6 +189,36 @@ test "a call from a row that the bells have left is refused" with scenarios {
   })
 }
 
+test "the captain gets a stuck band going again by taking a lead back" with scenarios {
+  with_server(() => {
+    (ann, bo) = (sign_up("ann"), sign_up("bo"))
+    cambridge = ann.post("/games", new_game("Cambridge").replace("x16x16x16,12", "x3x4x2x3x4x5,2"))
+    path = "/games/{cambridge.text_at("id")}"
+    _ = bo.post("/invitations/{cambridge.text_at("invitation")}", "")
+    at_start = ann.get(path).body
+    expect call(ann, path, "single").text_at("status") == "stuck"
+    expect call(bo, path, "plain").text_at("error") == "repeated_row"
+
+    expect bo.delete("{path}/leads/1").status() == 403
+    expect ann.delete("{path}/leads/2").text_at("error") == "not_last_lead"
+    expect ann.delete("{path}/leads/1").status() == 204
+    expect ann.delete("{path}/leads/{each(0, 1)}").text_at("error") == "not_last_lead"
+    expect ann.get(path).body == at_start
+  })
+}
+
+test "a finished game can be deleted by its captain, but not changed" with scenarios {
+  with_server(() => {
+    (ann, bo) = (sign_up("ann"), sign_up("bo"))
+    path = start_game(ann, [bo])
+    call_in_turn([ann, bo], path, "bob bob bob")
+    expect ann.delete("{path}/leads/3").text_at("error") == "finished"
+    expect bo.delete(path).status() == 403
+    expect ann.delete(path).status() == 204
+    expect bo.get(path).status() == 404
+  })
+}
+
 test "when several calls arrive together, a turn is played once" with scenarios {
   with_server(() => {
     (ann, bo, cy) = (sign_up("ann"), sign_up("bo"), sign_up("cy"))

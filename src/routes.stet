@@ -18,6 +18,8 @@ pub fn add_routes(edit router: http.Router<Text>) {
   router.read("GET /games/:id", show)
   router.write("POST /invitations/:invitation", join)
   router.write("POST /games/:id/leads", play)
+  router.write("DELETE /games/:id/leads/:lead", take_back)
+  router.write("DELETE /games/:id", delete)
 }
 
 data NewGame is Json { title: Title, bells: Stage, notation: Text, calls: List<WrittenCall> }
@@ -66,6 +68,23 @@ fn play(caller: SignedIn<Text>, request: Request, id: Str, choice: Choice) -> Re
 
     state.save(id, game)
     Created(views.of_last_lead(tx.members, game, composition)).respond()
+  })
+}
+
+fn take_back(caller: SignedIn<Text>, request: Request, id: Str, lead: Int) -> Response {
+  database.write(request, caller, (state, tx) => {
+    var game = state.game(tx.user_id, id)
+    game.take_back(tx.user_id, lead) catch denial { fail denied(denial) }
+    state.save(id, game)
+    http.empty(204)
+  })
+}
+
+fn delete(caller: SignedIn<Text>, request: Request, id: Str) -> Response {
+  database.write(request, caller, (state, tx) => {
+    if state.game(tx.user_id, id).captain != tx.user_id { fail denied(:not_captain) }
+    state.remove(id)
+    http.empty(204)
   })
 }
 

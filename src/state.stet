@@ -55,6 +55,8 @@ pub fn State.page_of_games<T: Owned>(
 
 pub fn State.save(edit self, id: Str, take game: Game) { @games.put(id, game) }
 
+pub fn State.remove(edit self, id: Str) { @games.remove(id) }
+
 // Deletes a removed member's games. The library calls it as that member.
 pub fn State.remove_member(edit self, edit tx: Tx, _member_id: Str) {
   State { games: _ } = self  // A new table won't compile until it's listed here.
@@ -81,7 +83,7 @@ pub State is saved_state.Stored {
       (_, none) => true
     })
 
-    tx.guard_rule("leads are added one at a time, by the ringer whose turn it is", in_turn)
+    tx.guard_rule("a lead is only added in turn, or taken back by the captain", in_turn)
 
     same_method = games.all_changes(before.games, (_, was, now) => {
       was is none or now is none or was?.method == now?.method
@@ -100,6 +102,11 @@ pub State is saved_state.Stored {
 
 fn are_fair_turns(was: Game, now: Game, member: Str) -> Bool {
   if now.turns == was.turns { return true }
+  if was.status is :home { return false }
+  if now.turns.size < was.turns.size {
+    return member == was.captain and now.turns == was.turns[..was.turns.size - 1]
+  }
+
   seat = was.next_seat() else return false
   was.seats[seat].member == member
     and now.turns.last()?.seat == seat

@@ -42,6 +42,13 @@ test "leads are added one at a time, by the ringer whose turn it is" {
   expect not is_allowed("ann", played([]), state => state.save("h", played(["bob"])))
 }
 
+test "only the captain takes back a lead, and not once the bells are home" {
+  expect may_replace("ann", played(["bob", "bob"]), played(["bob"]))
+  expect not may_replace("bo", played(["bob", "bob"]), played(["bob"]))
+  expect not may_replace("ann", played(["bob", "bob"]), played([]))
+  expect not may_replace("ann", played(["bob", "bob", "bob"]), played(["bob", "bob"]))
+}
+
 test "a game's method never changes" {
   other = Game("Tuesday", "ann", "code", examples.grandsire_doubles())
   expect not may_replace("ann", game_of("ann"), other)
