@@ -9,8 +9,9 @@ pub type Title = Text
   where 1 <= it.char_count() <= 80 and not it.chars.any(c => c.is_unsafe_to_print()),
     "must be one line of 1 to 80 characters"
 
-// A ringer's place in the order of turns. `member` is their account's id.
-pub data Seat { member: Text }
+// A ringer's place in the order of turns. `member` is their account's id. A seat stays when its
+// ringer leaves, along with their leads and points.
+pub data Seat { member: Text, has_left: Bool = false }
 
 // Who called a lead, and what. These are positions in the game's seats and in its method's calls.
 pub data Turn { seat: Size, call: Size }
@@ -50,24 +51,55 @@ pub fn Game.composition(self) -> Composition { Composition(@method, @turns.map(t
 
 // Whether the member may see this game.
 pub fn Game.includes(self, member: Str) -> Bool {
-  @captain == member or @seats.any(seat => seat.member == member)
+  @captain == member or @seats.any(seat => seat.member == member and not seat.has_left)
 }
 
-// Returns the seat whose turn it is, or none once the game is over.
+// Returns the seat whose turn it is: the first after the last caller's whose ringer hasn't left.
+// Returns none if the game is over, or if everyone has left.
 pub fn Game.next_seat(self) -> Size? {
-  if @status is :home or @seats.is_empty() { return none }
-  last = @turns.last() else return 0
-  (last.seat + 1) % @seats.size
+  claim if result is some(at) { at < @seats.size and not @seats[at].has_left }
+  claim (result is none) == (@status is :home or @seats.all(seat => seat.has_left))
+
+  if @status is :home { return none }
+  start = if @turns.last() is some(last) { last.seat + 1 } else { 0 }
+  for at in start..@seats.size {
+    if not @seats[at].has_left { return at }
+  }
+
+  @seats.find_where(seat => not seat.has_left)
 }
 
 pub fn Game.next_ringer(self) -> Text? { @seats[try @next_seat()].member }
 
-// Gives the member a seat, unless they have one.
+pub fn Game.seat_of(self, member: Str) -> Size? { @seats.find_where(seat => seat.member == member) }
+
+// Gives the member a seat. If they've had one before, it's the same one.
 pub fn Game.join(edit self, member: Str) {
-  if @seats.any(seat => seat.member == member) { return }
+  if @seat_of(member) is some(at) {
+    @seats[at].has_left = false
+    return
+  }
+
   if @status is :home { fail Denial.finished }
   if @seats.size >= max_seats { fail Denial.band_full }
   @seats.push(Seat { member })
+}
+
+pub fn Game.leave(edit self, member: Str) {
+  if @seat_of(member) is some(at) { @seats[at].has_left = true }
+}
+
+// A ringer may empty their own seat, and the captain anyone's. Someone whom the captain drops knows
+// the invitation, so it's replaced.
+pub fn Game.empty_seat(edit self, member: Str, at: Size, new_invitation: Str) {
+  require at < @seats.size
+
+  if @seats[at].member != member {
+    if member != @captain { fail Denial.not_captain }
+    @invitation = new_invitation
+  }
+
+  @seats[at].has_left = true
 }
 
 // Plays the member's turn, and returns the composition as it now is. It fails with a Denial, or

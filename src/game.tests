@@ -13,3 +13,31 @@ test "a game has room for 32 ringers" {
   game.join("31")
   expect game.join("32") fails :band_full
 }
+
+test "turns go round in order, past anyone who has left" {
+  var game = game_with(["bo", "cy"]), callers = List<Text>()
+  for lead in 0..4 {
+    if lead == 1 { game.leave("bo") }
+    if lead == 3 { game.join("bo") }
+    ringer = game.next_ringer() else panic("it's nobody's turn")
+    _ = game.play(ringer, "plain")
+    callers.push(ringer)
+  }
+
+  expect callers == ["ann", "cy", "ann", "bo"]
+}
+
+test "a game that everyone has left waits for someone to come back" {
+  var game = game_with([])
+  game.leave("ann")
+  expect game.next_ringer() is none and game.includes("ann")
+  expect game.play("ann", "plain") fails Denial.not_your_turn
+  game.join("bo")
+  expect game.next_ringer() == "bo"
+}
+
+test "nobody new joins a finished game" {
+  var game = game_with([])
+  for _ in 0..3 { _ = game.play("ann", "bob") }
+  expect game.join("bo") fails :finished
+}

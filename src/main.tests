@@ -4,7 +4,7 @@ import tasks
 import server/access_test { Customer }
 import server/request_search
 import server/scenarios {
-  Reply, TestClient, anonymous, as_user, day, kill, start, stored_rows, wait,
+  Reply, TestClient, anonymous, as_user, becomes_true, day, kill, start, stored_rows, wait,
 }
 import ./method { WrittenCall }
 
@@ -12,11 +12,6 @@ fn with_server(scenario: fn()) { scenarios.run(main, scenario) }
 
 fn sign_up(name: Str) -> TestClient {
   as_user(name).with_login(anonymous().post("/join", "name={name}&password={name}+password", :form))
-}
-
-fn log_in(name: Str) -> TestClient {
-  as_user(name)
-    .with_login(anonymous().post("/login", "name={name}&password={name}+password", :form))
 }
 
 // The body of a request for a game of Plain Bob Minor.
@@ -219,6 +214,38 @@ test "a finished game can be deleted by its captain, but not changed" with scena
   })
 }
 
+test "a ringer who is dropped loses their turn, their view and their invitation" with scenarios {
+  with_server(() => {
+    (ann, bo, cy) = (sign_up("ann"), sign_up("bo"), sign_up("cy"))
+    path = start_game(ann, [bo, cy])
+    invitation = ann.get(path).text_at("invitation")
+    call_in_turn([ann], path, "plain")
+    expect cy.delete("{path}/seats/2").status() == 403
+    expect ann.delete("{path}/seats/{each(0, 4)}").status() == 404
+    expect ann.delete("{path}/seats/2").status() == 204
+
+    expect cy.get(path).text_at("turn") == "cy"
+    expect bo.get(path).status() == 404 and bo.get("/games").int_at("games.size") == 0
+    expect bo.post("/invitations/{invitation}", "").status() == 404
+    expect bo.post("/invitations/{ann.get(path).text_at("invitation")}", "").text_at("turn") == "bo"
+  })
+}
+
+test "a game goes on when a ringer deletes their account, and ends when its captain does"
+    with scenarios {
+  with_server(() => {
+    (ann, bo, cy) = (sign_up("ann"), sign_up("bo"), sign_up("cy"))
+    path = start_game(ann, [bo, cy])
+    call_in_turn([ann, bo, cy], path, "plain plain plain plain")
+    expect bo.delete("/me").status() == 204
+    expect becomes_true(1m, () => cy.get(path).text_at("turn") == "cy")
+    expect cy.get(path).text_at("leads.1.ringer") == "(departed)"
+
+    expect ann.delete("/me").status() == 204
+    expect becomes_true(1m, () => cy.get(path).status() == 404)
+  })
+}
+
 test "when several calls arrive together, a turn is played once" with scenarios {
   with_server(() => {
     (ann, bo, cy) = (sign_up("ann"), sign_up("bo"), sign_up("cy"))
@@ -247,13 +274,13 @@ test "whatever fails, an accepted call is kept and a retry isn't rung twice" wit
 }
 
 fn set_up_customer(name: Str) -> Customer {
-  (captain, spare, ringer) = (sign_up(name), log_in(name), sign_up("{name}-ringer"))
-  path = start_game(captain, [ringer])
+  (captain, ringer, spare) = (sign_up(name), sign_up("{name}-ringer"), sign_up("{name}-spare"))
+  path = start_game(captain, [ringer, spare])
   expect captain.post("{path}/leads", `{"call":"bob","from":"123456"}`).status() == 201
   expect call(ringer, path, "plain").status() == 201
   Customer {
     people: [captain, ringer],
-    leavers: [(spare, spare.new_request("POST", "/logout", ""))],
+    leavers: [(spare, captain.new_request("DELETE", "{path}/seats/3", ""))],
   }
 }
 

@@ -17,6 +17,7 @@ pub fn add_routes(edit router: http.Router<Text>) {
   router.read("GET /games", list)
   router.read("GET /games/:id", show)
   router.write("POST /invitations/:invitation", join)
+  router.write("DELETE /games/:id/seats/:seat", empty_seat)
   router.write("POST /games/:id/leads", play)
   router.write("DELETE /games/:id/leads/:lead", take_back)
   router.write("DELETE /games/:id", delete)
@@ -46,6 +47,16 @@ fn join(caller: SignedIn<Text>, request: Request, invitation: Str) -> Response {
     game.join(tx.user_id) catch denial { fail denied(denial) }
     state.save(id, game)
     http.json_of(200, views.of_game(tx.members, tx.user_id, id, game))
+  })
+}
+
+fn empty_seat(caller: SignedIn<Text>, request: Request, id: Str, seat: Int) -> Response {
+  database.write(request, caller, (state, tx) => {
+    var game = state.game(tx.user_id, id)
+    if not 1 <= seat <= game.seats.size { fail error.not_found() }
+    game.empty_seat(tx.user_id, seat - 1, new_invitation()) catch denial { fail denied(denial) }
+    state.save(id, game)
+    http.empty(204)
   })
 }
 

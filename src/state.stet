@@ -2,7 +2,7 @@
 import error
 import server/saved_state { Tx }
 import server/store
-import ./game { Game }
+import ./game { Game, Seat }
 
 const max_games_per_captain = 200
 
@@ -16,7 +16,10 @@ GameIndexes is store.Indexes<Text, Game> {
   fn add_keys(edit self, _id: Text, game: Game) {
     @captain.add(game.captain)
     @member.add(game.captain)
-    for seat in game.seats { @member.add(seat.member) }
+    for seat in game.seats {
+      if not seat.has_left { @member.add(seat.member) }
+    }
+
     @invitation.add_unique(game.invitation)
   }
 }
@@ -57,10 +60,14 @@ pub fn State.save(edit self, id: Str, take game: Game) { @games.put(id, game) }
 
 pub fn State.remove(edit self, id: Str) { @games.remove(id) }
 
-// Deletes a removed member's games. The library calls it as that member.
+// Deletes the games that a removed member was captain of, and takes them out of the others. The
+// library calls it as that member.
 pub fn State.remove_member(edit self, edit tx: Tx, _member_id: Str) {
   State { games: _ } = self  // A new table won't compile until it's listed here.
   for id in @games.all_with_key(it => it.captain, tx.user_id).keys() { @games.remove(id) }
+  for id in @games.all_with_key(it => it.member, tx.user_id).keys() {
+    _ = @games.update(id, game => game.leave(tx.user_id))
+  }
 }
 
 pub State is saved_state.Stored {
@@ -91,6 +98,13 @@ pub State is saved_state.Stored {
 
     tx.guard_rule("a game's method never changes", same_method)
 
+    own_seats = games.all_changes(before.games, (_, was, now) => match (was, now) {
+      (some(earlier), some(later)) => are_fair_seats(earlier, later, tx.user_id)
+      else => true
+    })
+
+    tx.guard_rule("only its ringer takes a seat, and only they or the captain empty it", own_seats)
+
     within_quota = games.count_by(it => it.captain, tx.user_id) <= max_games_per_captain
     tx.guard_rule(
       "a captain has at most 200 games",
@@ -111,4 +125,15 @@ fn are_fair_turns(was: Game, now: Game, member: Str) -> Bool {
   was.seats[seat].member == member
     and now.turns.last()?.seat == seat
     and now.turns[..now.turns.size - 1] == was.turns
+}
+
+fn are_fair_seats(was: Game, now: Game, member: Str) -> Bool {
+  for at, seat in now.seats {
+    earlier = was.seats.get(at) else Seat { member, has_left: true }
+    if seat.member != earlier.member { return false }
+    may_change = seat.member == member or (seat.has_left and member == was.captain)
+    if seat != earlier and not may_change { return false }
+  }
+
+  now.seats.size >= was.seats.size
 }

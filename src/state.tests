@@ -49,6 +49,17 @@ test "only the captain takes back a lead, and not once the bells are home" {
   expect not may_replace("ann", played(["bob", "bob", "bob"]), played(["bob", "bob"]))
 }
 
+test "only its ringer takes a seat, and only they or the captain empty it" {
+  (alone, together) = (game_of("ann"), played([]))
+  var left = copy together
+  left.leave("bo")
+  expect may_replace("bo", each(alone, left), together)
+    and may_replace(each("ann", "bo"), together, left)
+  expect not may_replace("ann", each(alone, left), together)
+  expect not may_replace("cy", together, left)
+  expect not may_replace("ann", together, alone)
+}
+
 test "a game's method never changes" {
   other = Game("Tuesday", "ann", "code", examples.grandsire_doubles())
   expect not may_replace("ann", game_of("ann"), other)

@@ -27,7 +27,7 @@ pub fn summary(people: Members, id: Str, game: Game) -> Summary {
   }
 }
 
-pub data RingerView { name: Text, points: Int, winner: Bool }
+pub data RingerView { seat: Int, name: Text, has_left: Bool, points: Int, winner: Bool }
 
 pub data LeadView { lead: Int, ringer: Text, call: Text, ends: Text, points: Points }
 
@@ -105,8 +105,14 @@ fn explain(method: Method, refusal: Refusal) -> Text {
 fn of_ringers(people: Members, game: Game, composition: Composition) -> List<RingerView> {
   var ringers = List<RingerView>()
   for at, standing in standings.of_game(game, composition) {
-    name = name_of(people, game.seats[at].member)
-    ringers.push(RingerView { name, points: standing.points, winner: standing.is_winner })
+    seat = game.seats[at]
+    ringers.push(RingerView {
+      seat: at + 1,
+      name: name_of(people, seat.member),
+      has_left: seat.has_left,
+      points: standing.points,
+      winner: standing.is_winner,
+    })
   }
 
   ringers
