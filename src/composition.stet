@@ -45,6 +45,11 @@ pub fn Composition.rows_of(self, lead: Size) -> [Row] {
   @touch.rows[start..].first_items(@method.pattern.size)
 }
 
+// Returns the last row of a lead that has been rung.
+pub fn Composition.end_of(self, lead: Size) -> read Row {
+  @touch.rows[min((lead + 1) * @method.pattern.size, @length())]
+}
+
 pub fn Composition.points_of(self, lead: Size) -> Points {
   scoring.of_lead(lead + 1, @rows_of(lead))
 }

@@ -202,6 +202,19 @@ test "the captain gets a stuck band going again by taking a lead back" with scen
   })
 }
 
+test "the composition is printed for the whole band, and for each bell" with scenarios {
+  with_server(() => {
+    (ann, bo) = (sign_up("ann"), sign_up("bo"))
+    path = start_game(ann, [bo])
+    call_in_turn([ann, bo], path, "bob bob bob")
+    whole = bo.get("{path}/composition").body
+    expect whole.contains("36 changes on 6 bells, ending in rounds")
+    expect whole.contains("12  123564  1.....  .2....  ..3...  .....4  ...5..  ....6.  bob\n")
+    expect bo.get("{path}/composition/6").body.contains("12  123564  ....6.  after 5  bob\n")
+    expect bo.get("{path}/composition/{each(0, 7)}").status() == 404
+  })
+}
+
 test "a finished game can be deleted by its captain, but not changed" with scenarios {
   with_server(() => {
     (ann, bo) = (sign_up("ann"), sign_up("bo"))

@@ -8,7 +8,8 @@ import ./bad_input { bad_field }
 import ./composition { Refusal, max_length }
 import ./game { Denial, Game, Title }
 import ./method { Method, WrittenCall }
-import ./rows { Stage }
+import ./rows { Bell, Stage }
+import ./sheet
 import ./state { database }
 import ./views { GameView, Summary }
 
@@ -21,6 +22,8 @@ pub fn add_routes(edit router: http.Router<Text>) {
   router.write("POST /games/:id/leads", play)
   router.write("DELETE /games/:id/leads/:lead", take_back)
   router.write("DELETE /games/:id", delete)
+  router.read("GET /games/:id/composition", print_all)
+  router.read("GET /games/:id/composition/:bell", print_bell)
 }
 
 data NewGame is Json { title: Title, bells: Stage, notation: Text, calls: List<WrittenCall> }
@@ -123,4 +126,21 @@ fn list(caller: SignedIn<Text>, request: Request, wanted: Wanted) -> GameList {
 fn show(caller: SignedIn<Text>, request: Request, id: Str) -> GameView {
   people = database.members()
   database.read(request, state => views.of_game(people, caller.id, id, state.game(caller.id, id)))
+}
+
+fn print_all(caller: SignedIn<Text>, request: Request, id: Str) -> Response {
+  people = database.members()
+  http.text(200, database.read(request, state => {
+    game = state.game(caller.id, id)
+    sheet.for_every_bell(game, game.seats.map(seat => views.name_of(people, seat.member)))
+  }))
+}
+
+// Bells are numbered from 1 here, so the tenth is 10 and not its symbol.
+fn print_bell(caller: SignedIn<Text>, request: Request, id: Str, bell: Int) -> Response {
+  http.text(200, database.read(request, state => {
+    game = state.game(caller.id, id)
+    if not 1 <= bell <= game.method.stage { fail error.not_found() }
+    sheet.for_one_bell(game, Bell(bell - 1))
+  }))
 }

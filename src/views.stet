@@ -119,12 +119,12 @@ fn of_ringers(people: Members, game: Game, composition: Composition) -> List<Rin
 }
 
 fn of_lead(people: Members, game: Game, composition: Composition, at: Size) -> LeadView {
-  (turn, rows) = (game.turns[at], composition.rows_of(at))
+  turn = game.turns[at]
   LeadView {
     lead: at + 1,
     ringer: name_of(people, game.seats[turn.seat].member),
     call: game.method.calls[turn.call].name,
-    ends: rows[rows.size - 1].text(),
+    ends: composition.end_of(at).text(),
     points: composition.points_of(at),
   }
 }

@@ -1,0 +1,68 @@
+import ./method { Method, WrittenCall }
+
+// Three bells come home in three leads of two changes. The last is called, though the call is only
+// the plain change by another name.
+fn small_game(leads: Int) -> Game {
+  var game =
+    Game("Tuesday", "a", "code", Method(3, "3.1", [WrittenCall { name: "bob", notation: "1" }]))
+  game.join("b")
+  for at in 0..leads {
+    _ = game.play(["a", "b", "a"][at], ["plain", "plain", "bob"][at])
+  }
+
+  game
+}
+
+test "the finished composition has the scores, the calls and every bell's path" {
+  expect for_every_bell(small_game(3), ["ann", "bo"]) == """
+    Tuesday
+    6 changes on 3 bells, ending in rounds
+    Method: 3.1
+    Call bob: 1
+
+    Points  Ringer
+         6  ann     wins
+         0  bo
+
+    Lead  Points  Ends  Call   Ringer
+       1       0  231   plain  ann
+       2       0  312   plain  bo
+       3       6  123   bob    ann
+
+    The path of each bell:
+    0  123  1..  .2.  ..3
+       ---
+    1  213  .1.  2..  ..3
+    2  231  ..1  2..  .3.
+       ---
+    3  321  ..1  .2.  3..
+    4  312  .1.  ..2  3..
+       ---
+    5  132  1..  ..2  .3.
+    6  123  1..  .2.  ..3  bob
+
+    """
+}
+
+test "one bell's sheet says which bell it follows" {
+  expect for_one_bell(small_game(1), 2) == """
+    Tuesday
+    2 changes on 3 bells, not yet home
+    Method: 3.1
+    Call bob: 1
+
+    The path of bell 3, and the bell that it follows:
+    0  123  ..3  after 2
+       ---
+    1  213  ..3  after 1
+    2  231  .3.  after 2
+
+    """
+}
+
+test "a call that rounds forestalls isn't shown among the rows" {
+  method = Method(3, "3.1.3.1.3.1.3.1", [WrittenCall { name: "bob", notation: "3" }])
+  var game = Game("Tuesday", "a", "code", method)
+  _ = game.play("a", "bob")
+  expect for_one_bell(game, 0).ends_with("5  132  1..  in lead\n6  123  1..  in lead\n")
+}
