@@ -202,6 +202,17 @@ test "the captain gets a stuck band going again by taking a lead back" with scen
   })
 }
 
+test "a band that follows the hint comes home" with scenarios {
+  with_server(() => {
+    ann = sign_up("ann")
+    path = start_game(ann)
+    call_in_turn([ann], path, "plain bob single plain single")
+    hint = ann.get("{path}/way-home")
+    for at in 0..hint.int_at("calls.size") { call_in_turn([ann], path, hint.text_at("calls.{at}")) }
+    expect ann.get(path).text_at("status") == "home"
+  })
+}
+
 test "the composition is printed for the whole band, and for each bell" with scenarios {
   with_server(() => {
     (ann, bo) = (sign_up("ann"), sign_up("bo"))

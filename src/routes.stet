@@ -12,6 +12,7 @@ import ./rows { Bell, Stage }
 import ./sheet
 import ./state { database }
 import ./views { GameView, Summary }
+import ./way_home
 
 pub fn add_routes(edit router: http.Router<Text>) {
   router.write("POST /games", create)
@@ -22,6 +23,7 @@ pub fn add_routes(edit router: http.Router<Text>) {
   router.write("POST /games/:id/leads", play)
   router.write("DELETE /games/:id/leads/:lead", take_back)
   router.write("DELETE /games/:id", delete)
+  router.read("GET /games/:id/way-home", hint)
   router.read("GET /games/:id/composition", print_all)
   router.read("GET /games/:id/composition/:bell", print_bell)
 }
@@ -126,6 +128,17 @@ fn list(caller: SignedIn<Text>, request: Request, wanted: Wanted) -> GameList {
 fn show(caller: SignedIn<Text>, request: Request, id: Str) -> GameView {
   people = database.members()
   database.read(request, state => views.of_game(people, caller.id, id, state.game(caller.id, id)))
+}
+
+data WayHome { calls: List<Text>? }
+WayHome is Json { writes_null = true }
+
+fn hint(caller: SignedIn<Text>, request: Request, id: Str) -> WayHome {
+  database.read(request, state => {
+    game = state.game(caller.id, id)
+    calls = way_home.find(game.composition()) else return WayHome { calls: none }
+    WayHome { calls: calls.map(call => Text(game.method.calls[call].name)) }
+  })
 }
 
 fn print_all(caller: SignedIn<Text>, request: Request, id: Str) -> Response {

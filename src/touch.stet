@@ -33,6 +33,8 @@ pub fn Touch.last_row(self) -> read Row { @rows[@rows.size - 1] }
 
 pub fn Touch.is_home(self) -> Bool { @rows.size > 1 and @last_row() == @rows[0] }
 
+pub fn Touch.has(self, row: Row) -> Bool { row == @rows[0] or @numbers.has(row) }
+
 // Returns the rows that these changes would give next, whether or not they repeat. They stop early
 // if they reach rounds.
 pub fn Touch.expand(self, changes: [Change]) -> List<Row> {
