@@ -2,13 +2,24 @@
 // in an empty folder, with the program's path in PROGRAM and its address in URL.
 import exec
 import json { Json }
+import random
 import settings
 import unix
 import web
 
 data Login is Json { name: Text, password: Text }
 data Joined is Json { token: Text }
-data Game is Json { id: Text }
+data Call is Json { name: Text, notation: Text }
+data NewGame is Json { title: Text, bells: Int, notation: Text, calls: List<Call> }
+data Choice is Json { call: Text, refusal: Text? }
+data Game is Json { id: Text, status: Text, length: Int, row: Text, choices: List<Choice> }
+data Move is Json { call: Text }
+data Played is Json { rows: List<Text> }
+data WayHome is Json { calls: List<Text>? }
+
+const rounds = "1234567890ETABCD"
+const longest_lead = 128
+const longest_game = 40_320
 
 // Starts the server, and waits until it says that it's ready.
 fn start() -> exec.Child {
@@ -19,13 +30,71 @@ fn start() -> exec.Child {
   server
 }
 
+// A lead of the greatest length: plain hunt on sixteen bells four times over, each with a different
+// last change. If those were alike, random calls would soon get stuck in a course already rung.
+fn largest_game() -> NewGame {
+  NewGame {
+    title: "The longest touch",
+    bells: rounds.size,
+    notation: ["14", "18", "1T", "12"].map(last => "{"x1D".repeat(15)}x{last}").join(""),
+    calls: ["14", "16", "18", "1234"].map(places => Call { name: places, notation: places }),
+  }
+}
+
+// Makes random calls until the game is as long as one can be, and returns the rows that were rung.
+fn ring_to_the_limit(api: web.Client, id: Str) -> List<Text> {
+  var rows: List<Text> = [rounds], rng = random.new(1)
+  for _ in 0..longest_game / longest_lead {
+    open = api.get_json<Game>("/games/{id}").choices.filter(choice => choice.refusal is none)
+    choice = rng.choice(open) else panic("the game ended early")
+    rows.append(
+      api.post_json<Played>("/games/{id}/leads", json.encode(Move { call: choice.call })).rows
+    )
+  }
+
+  rows
+}
+
+fn check_rows(rows: [Text]) {
+  if Set.of(rows).size != longest_game + 1 { panic("a row is repeated or missing") }
+  for at in 1..rows.size {
+    for place, bell in rows[at - 1].bytes {
+      next_place = rows[at].find(bell) else panic("a bell is missing")
+      if (next_place - place).abs() > 1 { panic("a bell jumps") }
+    }
+  }
+}
+
+fn check_sheet(api: web.Client, path: Url, rows: [Text]) {
+  sheet = api.get(path).body.utf8() else panic("the sheet isn't text")
+  (_, grid) = sheet.cut_text("The path of")
+  lines = (grid else panic("the sheet has no rows")).lines()
+  printed = lines[1..].filter_map(line => Text(try line.words().get(1)))
+  if printed != rows { panic("the printed rows aren't those that were rung") }
+}
+
 fn main() {
   url = settings.url("URL") else panic("URL isn't set")
   var api = web.Client { site: web.site(url) }, server = start()
   login = Login { name: "ann", password: "a long password" }
   token = api.post_json<Joined>("/join", json.encode(login)).token
   api.auth = web.bearer_from_secret(copy token, url)
-  _ = api.post_json<Game>("/games", `{"title":"Tuesday","bells":4,"notation":"x14","calls":[]}`)
+  id = api.post_json<Game>("/games", json.encode(largest_game())).id
+  rows = ring_to_the_limit(api, id)
+  check_rows(rows)
+
+  // The game is really on the disk.
+  _ = exec.stop(server, :kill, 0s)
+  server = start()
+  game = api.get_json<Game>("/games/{id}")
+  if game.length != longest_game or game.row != rows.last() { panic("a lead is lost") }
+  if game.status != "stuck" { panic("the game can go past its limit") }
+  if api.get_json<WayHome>("/games/{id}/way-home").calls is not none {
+    panic("the hint is too long")
+  }
+
+  check_sheet(api, "/games/{id}/composition", rows)
+  check_sheet(api, "/games/{id}/composition/16", rows)
 
   // On Windows, :term is a kill.
   stopped = exec.stop(server, :term, 10s)
