@@ -21,3 +21,24 @@ SPEC.md is a brief, so these were decided here. The owner may want them otherwis
 5. A call that was accepted is never lost, unless the captain takes it back or deletes the game. Once
    the bells are home, the composition never changes.
 6. Only a game's captain and its ringers can see it.
+
+## Other rules
+- Rows are numbered from 0, which is the opening rounds. Leads, changes, seats and bells count from 1.
+- A method is refused if its first lead repeats a row whatever is called, or if one of its changes
+  moves no bell. It doesn't have to have a way home.
+- A call's name is 1 to 20 lower-case letters, digits or hyphens, and a title is one line of up to 80
+  characters.
+- Backward rounds scores as one run. The closing rounds scores only as a homecoming.
+- A call that would take a game past 40,320 changes is refused as `too_long`, even if it would also
+  repeat a row.
+- Turns go in the order that ringers joined. Anyone with the invitation may join until the bells are
+  home. A turn has no time limit, so the captain drops a ringer who has gone quiet.
+- Taking a lead back takes back its points, and the turn goes to whoever follows the lead before it.
+- A ringer who leaves keeps their seat and their points, and can still win, but can't see the game.
+  The invitation brings them back to the same seat, even once the game is over. An empty seat still
+  counts toward the 32.
+- Dropping a ringer replaces the game's invitation.
+- A captain who gives up their seat is still captain.
+- Deleting an account deletes the games that it was captain of, even finished ones. In other games,
+  its name becomes "(departed)".
+- A composition can be printed before it's finished, and then says "not yet home".

@@ -1,3 +1,115 @@
 # Ring Every Row Once
 
-A correspondence game for church bell ringers, as an HTTP service. SPEC.md describes it.
+A correspondence game for church bell ringers, as an HTTP service. The tower captain enters a method
+and its calls. The band then takes turns to choose how each lead ends, and tries to steer the bells
+back to rounds, the starting order, without ringing any row twice.
+
+## Running it
+
+    stet build
+    tmp/main
+
+It listens on 127.0.0.1:8080 and keeps its data in data/. `HOST`, `PORT` and `DATA` change those.
+
+## A game
+
+With `curl` and `jq`, Ann starts a game of Plain Bob Minor, and Bo joins it:
+
+    url=127.0.0.1:8080
+    sign_up() { curl -s $url/join --json "{\"name\": \"$1\", \"password\": \"a long password\"}" | jq -r .token; }
+    ann="Authorization: Bearer $(sign_up ann)"
+    bo="Authorization: Bearer $(sign_up bo)"
+
+    new=$(curl -s $url/games -H "$ann" --json '{"title": "Tuesday", "bells": 6, "notation": "x16x16x16,12",
+      "calls": [{"name": "bob", "notation": "14"}, {"name": "single", "notation": "1234"}]}')
+    game=$url/games/$(echo "$new" | jq -r .id)
+    curl -s -X POST $url/invitations/$(echo "$new" | jq -r .invitation) -H "$bo"
+
+    call() { curl -s $game/leads -H "$1" --json "{\"call\": \"$2\"}"; echo; }
+    call "$ann" plain; call "$bo" bob; call "$ann" bob; call "$bo" bob
+
+The last call is refused with 409, and it's still Bo's turn:
+
+    {"error":"repeated_row",
+     "message":"That call would repeat 135264, first rung at row 12, which is change 12 of lead 1.",
+     "row":"135264",
+     "first_rung":{"number":12,"lead":1,"change":12},
+     "repeated_at":{"number":48,"lead":4,"change":12}}
+
+He asks the way, they follow it, and Ann prints the result:
+
+    curl -s $game/way-home -H "$bo"
+    call "$bo" plain; call "$ann" bob; call "$bo" bob; call "$ann" plain; call "$bo" bob; call "$ann" bob
+    curl -s $game/composition -H "$ann"
+
+That begins with the scores and the calling, and goes on to the rows:
+
+    The path of each bell:
+      0  123456  1.....  .2....  ..3...  ...4..  ....5.  .....6
+         ------
+      1  214365  .1....  2.....  ...3..  ..4...  .....5  ....6.
+      2  241635  ..1...  2.....  ....3.  .4....  .....5  ...6..
+      3  426153  ...1..  .2....  .....3  4.....  ....5.  ..6...
+      4  462513  ....1.  ..2...  .....3  4.....  ...5..  .6....
+      5  645231  .....1  ...2..  ....3.  .4....  ..5...  6.....
+      6  654321  .....1  ....2.  ...3..  ..4...  .5....  6.....
+    ...
+
+## Rules
+
+- **A method** is for 3 to 16 bells, written 1 to 9, 0, E, T and A to D. Its `notation` is place
+  notation: each change lists the places whose bells stay put, and the others swap in pairs. `x` or
+  `-` swaps them all, and dots separate the rest. If there's a comma, each part is rung forward and
+  then backward. The first and last places may be left out where they're implied.
+- **A turn** rings one lead, which is one pass of the notation. A call's notation replaces the lead's
+  last changes, and `plain` replaces none.
+- **Music** is a run of four or more bells, up or down, at the front or the back of a row, as in
+  2413**5678**. It scores a point for each bell in the run, for whoever called the lead.
+- **Coming home** ends the game, and scores two points for each lead that the band has rung. Then the
+  most points wins, and a tie is shared. Until then nobody has won, so everyone needs a way home.
+
+## Routes
+
+Send `Authorization: Bearer TOKEN` with all but the first.
+
+| Route | What it does |
+|-|-|
+| `POST /join`, `POST /login` | Takes a `name` and a `password`, and returns a `token` |
+| `POST /logout`, `DELETE /me` | Ends the session, or deletes the account, which may need the `password` |
+| `POST /games` | Starts a game, with you as its captain and first ringer |
+| `POST /invitations/:invitation` | Joins a game. Only its captain is shown the invitation |
+| `GET /games` | Your games, newest first, and whose turn it is in each. Pass `next` back as `?from=` |
+| `GET /games/:id` | The scores, the leads so far, and what each call would do next |
+| `POST /games/:id/leads` | Makes a `call`. Add `from`, the last row you saw, to be refused if the bells aren't there |
+| `GET /games/:id/way-home` | Suggests `calls` that come home. It's null if a short search finds none |
+| `GET /games/:id/composition` | Prints the calling and the rows, with every bell's path |
+| `GET /games/:id/composition/:bell` | Prints the path of one bell, from 1 to 16, and which bell it follows |
+| `DELETE /games/:id/leads/:lead` | The captain takes back the last lead, as when the game is `stuck` |
+| `DELETE /games/:id/seats/:seat` | A ringer leaves, or the captain drops them |
+| `DELETE /games/:id` | The captain deletes the game |
+
+A lead has at most 128 changes, and a game at most 40,320, with 16 calls and 32 ringers. A member can
+be captain of 200 games.
+
+## What's checked
+
+**Proved,** of the rows that the server works out for any method and any calls:
+- No row appears twice, except for the starting order at the very end.
+- No bell moves more than one place between rows, and every row has every bell once.
+- A call is only refused as a repeat if it would repeat a row. The refusal has the first such row,
+  and the number, lead and change at which it was first rung.
+
+It's also proved that a refused call leaves the game as it was, that a call is only accepted from the
+ringer who is next, and that looking up a game by its id only works for its captain and its ringers.
+Who is next, and the code that passes these answers between a request and its reply, are only tested.
+
+**Checked on every save:** a lead is only added by the ringer who is next, or taken back by the
+captain. A game's method never changes, and nor do its calls once the bells are home. Only its captain
+can delete a game, and nobody is given a seat by someone else. A way home is rung through before it's
+suggested.
+
+**Only tested:** reading notation, which changes a call replaces, and that a true call is accepted
+(against well-known methods and a plain model); scoring; noticing that a game is stuck; the printed
+sheets; the list of games; finding a way home; calls that arrive together; and that an accepted call
+survives a crash or a power cut. test/run.stet rings a game of the greatest length on 16 bells
+through the built server.
