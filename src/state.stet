@@ -32,7 +32,10 @@ pub const database = saved_state.Database<State>.new()
 
 // A game that the member isn't part of gets 404, as if it didn't exist.
 pub fn State.game(self, member: Str, id: Str) -> Game {
-  claim if succeeds { result.includes(member) }
+  claim if succeeds {
+    result.captain == member
+      or any seat in result.seats { seat.member == member and not seat.has_left }
+  }
 
   game = error.found(@games.get(id))
   if not game.includes(member) { fail error.not_found() }
