@@ -33,11 +33,29 @@ pub spec fn is_rounds(row: Row) -> Bool {
   every place, bell in row.bells { bell == place }
 }
 
+// The text has each bell's symbol, in the order that they strike.
 pub fn Row.text(self) -> Text {
+  claim result.size == @bells.size
+  claim every place, bell in @bells { result[place] == written_as(bell) }
+
   var text = ""
   for bell in @bells { text.push_char(symbol(bell)) }
   text
 }
+
+// This doesn't use `symbols`, or a slip there would change the claims too.
+spec fn written_as(bell: Bell) -> Int {
+  match bell {
+    0..=8 => '1' + bell
+    9 => '0'
+    10 => 'E'
+    11 => 'T'
+    else => 'A' + bell - 12
+  }
+}
+
+// Two different rows never look alike, so a row's text names just that row.
+pub proof fn texts_differ(a: Row, b: Row) { claim (a.text() == b.text()) == (a == b) }
 
 // A set of swaps between neighbors. For each place, `sources` has the place that its bell comes
 // from.
