@@ -15,13 +15,21 @@ pub type CallName = Text
 // A call's changes are rung in place of the last changes of a lead.
 pub data Call { name: CallName, changes: List<Change> }
 
-// The first of `calls` is "plain", which replaces nothing.
 pub type Method {
   pub readonly stage: Stage,
   pub readonly pattern: List<Change>,
   pub readonly calls: List<Call>,
 } where pattern.size >= 1
   claim every call in @calls { call.changes.size <= @pattern.size }
+
+  // The first call is "plain", which replaces nothing.
+  claim @calls.size >= 1 and @calls[0].name == "plain" and @calls[0].changes.is_empty()
+
+  // Every change is for this many bells.
+  claim every change in @pattern { change.sources.size == @stage }
+  claim every call in @calls {
+    every change in call.changes { change.sources.size == @stage }
+  }
 
 pub Method is store.Row
 pub Method is Equal
@@ -52,17 +60,36 @@ pub fn Method.new(stage: Stage, text: Str, written: [WrittenCall]) -> Method {
 }
 
 fn read_changes(stage: Stage, text: Str, field: Str) -> List<Change> {
+  claim if succeeds {
+    every change in result { change.sources.size == stage }
+  }
+
   notation.parse(stage, text) catch e {
     fail bad_field(field, "change {e.change} {e.mistake.advice}")
   }
 }
 
-pub fn Method.find_call(self, name: Str) -> Size? { @calls.find_where(call => call.name == name) }
+pub fn Method.find_call(self, name: Str) -> Size? {
+  claim if result is some(at) { at < @calls.size and @calls[at].name == name }
+  claim if result is none {
+    every call in @calls { call.name != name }
+  }
+
+  @calls.find_where(call => call.name == name)
+}
 
 // Returns the changes of a lead that ends with the call at this position in `calls`.
 pub fn Method.lead(self, call: Size) -> List<Change> {
   require call < @calls.size
   claim result.size == @pattern.size
+  claim every change in result { change.sources.size == @stage }
+
+  // Counting back from the end of the lead, it has the call's changes, and then the pattern's.
+  claim every back in 1..=result.size {
+    called = @calls[call].changes
+    source = if back <= called.size { called } else { @pattern }
+    result[result.size - back] == source[source.size - back]
+  }
 
   ending = @calls[call].changes
   @pattern.first_items(@pattern.size - ending.size) + ending
