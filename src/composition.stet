@@ -1,4 +1,5 @@
 // A composition is a method, the call that was chosen for each lead, and the rows that those give.
+import ./calling { can_be_rung, can_follow, is_over_limit, rows_for, status_after, with_lead }
 import ./method { Method }
 import ./rows { Row }
 import ./scoring { Points }
@@ -13,6 +14,10 @@ pub type Composition {
   pub readonly calls: List<Size>,
   pub readonly touch: Touch,
 }
+  // The rows are just those that the calls give, and each call was allowed when it was made.
+  claim @touch.rows == rows_for(@method, @calls)
+  claim can_be_rung(@method, @calls)
+
   // Every lead is rung in full, unless rounds cuts the last one short. So a row's number says which
   // lead it's in.
   claim @touch.rows.size - 1 <= @calls.size * @method.pattern.size
@@ -26,12 +31,24 @@ pub type Status = ringing | home | stuck
 
 // Rings these calls from the start. They have to have been accepted before.
 pub fn Composition.new(method: Method, calls: [Size] = []) -> Composition {
+  claim identical(result.method, method) and result.calls == calls
+
   var composition = Composition { method, calls: [], touch: Touch(method.stage) }
-  for call in calls {
+  for at, call in calls {
+    invariant identical(composition.method, method) and composition.calls == calls[..at]
+
     composition.ring(call) catch _ { panic("a call that was accepted can no longer be rung") }
   }
 
   composition
+}
+
+// Calls that were allowed can always be rung again. Nothing calls this: it's here to be proved.
+pub fn rings_again(method: Method, calls: [Size]) -> Composition {
+  proved require can_be_rung(method, calls)
+  claim never panics
+
+  Composition(method, calls)
 }
 
 // The number of changes so far, which doesn't count the opening rounds.
@@ -56,27 +73,41 @@ pub fn Composition.points_of(self, lead: Size) -> Points {
 
 // Returns why the next lead can't be rung with this call, or none if it can.
 pub fn Composition.refusal(self, call: Size) -> Refusal? {
+  require not @touch.is_home() and call < @method.calls.size
+  claim (result is none) == can_follow(@method, @touch.rows, call)
+  claim if result is some(refusal) { is_reason(refusal, with_lead(@method, @touch.rows, call)) }
+
   if @is_too_long(call) { return :too_long }
   :repeat(try @touch.repeat_in(@method.lead(call)))
 }
 
+// `all` is the rows that there would be, if the refused call were rung.
+pub spec fn is_reason(refusal: Refusal, all: [Row]) -> Bool {
+  match refusal {
+    :too_long => is_over_limit(all)
+    :repeat(repeat) => not is_over_limit(all) and is_first_repeat(repeat, all)
+  }
+}
+
 fn Composition.is_too_long(self, call: Size) -> Bool {
+  require call < @method.calls.size
+  claim result == is_over_limit(with_lead(@method, @touch.rows, call))
+
   @length() + @method.pattern.size > max_length
     and @length() + @touch.expand(@method.lead(call)).size > max_length
 }
 
 // Rings the next lead with this call, or fails with a Refusal.
 pub fn Composition.ring(edit self, call: Size) {
-  require not @touch.is_home()
+  require not @touch.is_home() and call < @method.calls.size
+  claim succeeds == can_follow(@method, old @touch.rows, call)
   claim if succeeds {
     @calls == old @calls + [call]
       and @touch.rows == old @touch.rows + (old @touch).expand(@method.lead(call))
   }
 
   claim if fails { identical(self, old self) }
-  claim if fails :repeat(repeat) {
-    is_first_repeat(repeat, @touch.rows + @touch.expand(@method.lead(call)))
-  }
+  claim if fails refusal { is_reason(refusal, with_lead(@method, @touch.rows, call)) }
 
   if @is_too_long(call) { fail Refusal.too_long }
   @touch.ring(@method.lead(call)) catch repeat { fail Refusal.repeat(repeat) }
@@ -84,6 +115,8 @@ pub fn Composition.ring(edit self, call: Size) {
 }
 
 pub fn Composition.status(self) -> Status {
+  claim result == status_after(@method, @touch.rows)
+
   if @touch.is_home() { return :home }
   for call in 0..@method.calls.size {
     if @refusal(call) is none { return :ringing }

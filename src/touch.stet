@@ -6,6 +6,7 @@ import ./rows { Change, Row, Stage, is_made_by, is_one_step, is_rounds }
 // number of any row but rounds.
 pub type Touch { pub readonly rows: List<Row>, numbers: Map<Row, Int> }
   claim @rows.size >= 1 and is_rounds(@rows[0])
+  claim every row in @rows { row.bells.size == @rows[0].bells.size }
 
   // No row appears twice, except for the starting order at the very end.
   claim every later in 0..@rows.size {
@@ -19,6 +20,25 @@ pub type Touch { pub readonly rows: List<Row>, numbers: Map<Row, Int> }
 
   claim every at, row in @rows { row == @rows[0] or @numbers.get(row) == at }
   claim every row, at in @numbers { 0 < at < @rows.size and @rows[at] == row }
+
+// Ringers call rows true if none is there twice, except for the first at the very end.
+pub spec fn is_true(all: [Row]) -> Bool {
+  every later in 0..all.size {
+    every earlier in 0..later {
+      if all[earlier] == all[later] { earlier == 0 and later == all.size - 1 }
+    }
+  }
+}
+
+// The rows that these changes give after `start`. They stop early if they reach rounds.
+pub spec fn rows_from(start: Row, changes: [Change]) -> [Row] {
+  claim result.size <= changes.size
+
+  change = changes.first() else return []
+  if change.sources.size != start.bells.size { return [] }
+  row = start.after(change)
+  if is_rounds(row) { [row] } else { [row] + rows_from(row, changes[1..]) }
+}
 
 // `row` was first rung as row number `first`, and would be rung again as row number `again`.
 pub data Repeat { row: Row, first: Int, again: Int }
@@ -35,9 +55,16 @@ pub fn Touch.is_home(self) -> Bool { @rows.size > 1 and @last_row() == @rows[0] 
 
 pub fn Touch.has(self, row: Row) -> Bool { row == @rows[0] or @numbers.has(row) }
 
+pub spec fn Touch.fits(self, changes: [Change]) -> Bool {
+  every change in changes { change.sources.size == @rows[0].bells.size }
+}
+
 // Returns the rows that these changes would give next, whether or not they repeat. They stop early
 // if they reach rounds.
 pub fn Touch.expand(self, changes: [Change]) -> List<Row> {
+  proved require @fits(changes)
+  claim never panics
+  claim result == rows_from(@last_row(), changes)
   claim result.size <= changes.size
   claim result.size == changes.size or result.last() == @rows[0]
   claim every at in 0..result.size - 1 { result[at] != @rows[0] }
@@ -47,8 +74,17 @@ pub fn Touch.expand(self, changes: [Change]) -> List<Row> {
   }
 
   var lead = List<Row>()
-  for change in changes {
+  for at, change in changes {
+    invariant lead + rows_from(lead.last() else @last_row(), changes[at..])
+      == rows_from(@last_row(), changes)
+    invariant every row in lead { row.bells.size == @rows[0].bells.size }
+
+    spec previous = lead.last() else @last_row()
     row = (lead.last() else @last_row()).after(change)
+    prove is_rounds(row) == (row == @rows[0])
+    prove changes[at..][1..] == changes[at + 1..]
+    prove rows_from(previous, changes[at..])
+      == if is_rounds(row) { [row] } else { [row] + rows_from(row, changes[at + 1..]) }
     lead.push(row)
     if row == @rows[0] { break }
   }
@@ -92,14 +128,23 @@ pub spec fn is_first_repeat(repeat: Repeat, all: [Row]) -> Bool {
 }
 
 // Returns the repeat that would stop these changes from being rung next, if there is one.
-pub fn Touch.repeat_in(self, changes: [Change]) -> Repeat? { @first_repeat(@expand(changes)) }
+pub fn Touch.repeat_in(self, changes: [Change]) -> Repeat? {
+  proved require @fits(changes)
+  spec all = @rows + rows_from(@last_row(), changes)
+  claim if result is some(repeat) { is_first_repeat(repeat, all) }
+  claim if not @is_home() { (result is none) == is_true(all) }
+
+  @first_repeat(@expand(changes))
+}
 
 // Rings these changes next, or fails with a Repeat.
 pub fn Touch.ring(edit self, changes: [Change]) {
   require not @is_home()
+  proved require @fits(changes)
   claim if succeeds { @rows == old @rows + (old self).expand(changes) }
   claim if fails { identical(self, old self) }
   claim if fails repeat { is_first_repeat(repeat, @rows + @expand(changes)) }
+  claim succeeds == is_true(old @rows + rows_from((old self).last_row(), changes))
 
   lead = @expand(changes)
   if @first_repeat(lead) is some(repeat) { fail repeat }
