@@ -43,14 +43,6 @@ pub fn Composition.new(method: Method, calls: [Size] = []) -> Composition {
   composition
 }
 
-// Calls that were allowed can always be rung again. Nothing calls this: it's here to be proved.
-pub fn rings_again(method: Method, calls: [Size]) -> Composition {
-  proved require can_be_rung(method, calls)
-  claim never panics
-
-  Composition(method, calls)
-}
-
 // The number of changes so far, which doesn't count the opening rounds.
 pub fn Composition.length(self) -> Int { @touch.rows.size - 1 }
 

@@ -1,7 +1,9 @@
 // One game: who is playing it, and what they have called.
 import server/store
-import ./composition { Composition, Status }
+import ./calling { can_be_rung, can_follow, rows_for, status_after, with_lead }
+import ./composition { Composition, Refusal, Status, is_reason }
 import ./method { Method }
+import ./rows { Row }
 
 const max_seats = 32
 
@@ -27,9 +29,28 @@ pub type Game {
   pub readonly turns: List<Turn> = [],
   pub readonly status: Status,
 }
+  // A plain claim would be tested on each game as the store reads it, which would take too long.
+  claim every method {
+    if (old self).is_sound() { @is_sound() }
+  }
 
 pub Game is store.Row
 pub Game is Equal
+
+pub spec fn Game.calls(self) -> [Size] { @turns.map(turn => turn.call) }
+
+pub spec fn Game.rows(self) -> [Row] { rows_for(@method, @calls()) }
+
+// The turns can be rung, and `status` says where they end. Each was played from one of the seats,
+// and nobody has two of those.
+pub spec fn Game.is_sound(self) -> Bool {
+  can_be_rung(@method, @calls())
+    and @status == status_after(@method, @rows())
+    and (every turn in @turns { turn.seat < @seats.size })
+    and every later in 0..@seats.size {
+      every earlier in 0..later { @seats[earlier].member != @seats[later].member }
+    }
+}
 
 pub table Denial | status: u16 | message: Literal {
   finished       | 409         | "The bells are home, so this game is over."
@@ -43,11 +64,26 @@ pub table Denial | status: u16 | message: Literal {
 
 // The captain has the first seat. Whoever is told `invitation` may take the next.
 pub fn Game.new(title: Title, captain: Str, invitation: Str, method: Method) -> Game {
+  claim result.is_sound() and result.turns.is_empty()
+
   seats: List<Seat> = [Seat { member: captain }]
   Game { title, captain, invitation, method, seats, status: Composition(method).status() }
 }
 
-pub fn Game.composition(self) -> Composition { Composition(@method, @turns.map(turn => turn.call)) }
+pub fn Game.composition(self) -> Composition {
+  claim identical(result.method, @method) and result.calls == @calls()
+  claim result.touch.rows == @rows()
+
+  Composition(@method, @turns.map(turn => turn.call))
+}
+
+// A sound game can always be rung again. Nothing calls this: it's here to be proved.
+pub fn Game.rings_again(self) -> Composition {
+  proved require @is_sound()
+  claim never panics
+
+  @composition()
+}
 
 // Whether the member may see this game.
 pub fn Game.includes(self, member: Str) -> Bool {
@@ -113,7 +149,23 @@ pub fn Game.play(edit self, member: Str, call_name: Str, from: Str? = none) -> C
     @turns.size == old @turns.size + 1 and @turns[..@turns.size - 1] == old @turns
   }
 
+  // The turn that's kept has the call that was named, and that's the call that was rung.
+  claim if succeeds {
+    @turns.last() is some(turn)
+      and turn.seat == (old self).next_seat()
+      and @method.calls.get(turn.call)?.name == call_name
+      and @rows() == with_lead(@method, (old self).rows(), turn.call)
+  }
+
+  claim if succeeds { result.calls == @calls() and result.touch.rows == @rows() }
   claim if fails { identical(self, old self) }
+  claim if fails Refusal(refusal) {
+    @method.find_call(call_name) is some(call)
+      and is_reason(refusal, with_lead(@method, @rows(), call))
+  }
+
+  // The ringer who is next may make any call that can follow.
+  claim if (old self).may_play(member, call_name, from) { succeeds }
 
   if @status is :home { fail Denial.finished }
   seat = @next_seat() else fail Denial.not_your_turn
@@ -131,9 +183,19 @@ pub fn Game.play(edit self, member: Str, call_name: Str, from: Str? = none) -> C
   composition
 }
 
+spec fn Game.may_play(self, member: Str, call_name: Str, from: Str?) -> Bool {
+  so_far = @rows()
+  @next_seat() is some(seat)
+    and @seats[seat].member == member
+    and (from is none or from == so_far[so_far.size - 1].text())
+    and @method.find_call(call_name) is some(call)
+    and can_follow(@method, so_far, call)
+}
+
 // Takes back the last lead, which `number` has to name so that a repeated request can't take two.
 pub fn Game.take_back(edit self, member: Str, number: Int) {
-  claim if succeeds { member == @captain and old @status is not :home }
+  claim succeeds
+    == (member == @captain and old @status is not :home and 1 <= number == old @turns.size)
   claim if succeeds {
     @turns.size == number - 1 and @turns == (old @turns)[..number - 1]
   }
