@@ -96,6 +96,16 @@ pub fn Game.next_seat(self) -> Size? {
   claim if result is some(at) { at < @seats.size and not @seats[at].has_left }
   claim (result is none) == (@status is :home or @seats.all(seat => seat.has_left))
 
+  // Nobody who is still here is passed over.
+  claim if result is some(at) {
+    every other, seat in @seats { seat.has_left or @distance_to(at) <= @distance_to(other) }
+  }
+
+  // Nobody calls twice running while someone else is waiting.
+  claim if result is some(at) and @turns.last()?.seat == at {
+    every other, seat in @seats { seat.has_left or other == at }
+  }
+
   if @status is :home { return none }
   start = if @turns.last() is some(last) { last.seat + 1 } else { 0 }
   for at in start..@seats.size {
@@ -103,6 +113,12 @@ pub fn Game.next_seat(self) -> Size? {
   }
 
   @seats.find_where(seat => not seat.has_left)
+}
+
+// How far a seat is from the last caller's, going round in the order that ringers joined.
+spec fn Game.distance_to(self, seat: Int) -> Int {
+  last = @turns.last() else return seat + 1
+  if seat > last.seat { seat - last.seat } else { seat + @seats.size - last.seat }
 }
 
 pub fn Game.next_ringer(self) -> Text? { @seats[try @next_seat()].member }

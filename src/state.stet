@@ -124,10 +124,21 @@ fn are_fair_turns(was: Game, now: Game, member: Str) -> Bool {
     return member == was.captain and now.turns == was.turns[..was.turns.size - 1]
   }
 
-  seat = was.next_seat() else return false
-  was.seats[seat].member == member
-    and now.turns.last()?.seat == seat
-    and now.turns[..now.turns.size - 1] == was.turns
+  turn = now.turns.last() else return false
+  is_turn_of(was, turn.seat, member) and now.turns[..now.turns.size - 1] == was.turns
+}
+
+// The member is in that seat, and every seat between the last caller's and theirs is empty. This
+// doesn't ask `Game.next_seat`, or a slip there would change the rule too.
+fn is_turn_of(game: Game, at: Size, member: Str) -> Bool {
+  last = if game.turns.last() is some(turn) { Int(turn.seat) } else { -1 }
+  game.seats.get(at) is some(own)
+    and own.member == member
+    and not own.has_left
+    and every other, seat in game.seats {
+      is_between = if last < at { last < other < at } else { last < other or other < at }
+      seat.has_left or not is_between
+    }
 }
 
 fn are_fair_seats(was: Game, now: Game, member: Str) -> Bool {

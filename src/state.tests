@@ -42,6 +42,21 @@ test "leads are added one at a time, by the ringer whose turn it is" {
   expect not is_allowed("ann", played([]), state => state.save("h", played(["bob"])))
 }
 
+test "a ringer is only passed over if they've left" {
+  // After one lead, Bo is passed over on the way to Cy. After two, Cy is on the way back to Ann.
+  (calls, skipped, caller) = each((1, "bo", "cy"), (2, "cy", "ann"))
+  var was = played(["plain", "plain"][..calls])
+  was.join("cy")
+  var without = copy was
+  without.leave(skipped)
+  var now = copy without
+  _ = now.play(caller, "plain")
+  expect may_replace(caller, without, now)
+
+  now.join(skipped)
+  expect not may_replace(caller, was, now)
+}
+
 test "only the captain takes back a lead, and not once the bells are home" {
   expect may_replace("ann", played(["bob", "bob"]), played(["bob"]))
   expect not may_replace("bo", played(["bob", "bob"]), played(["bob"]))
