@@ -31,14 +31,15 @@ pub fn add_routes(edit router: http.Router<Text>) {
 data NewGame is Json { title: Title, bells: Stage, notation: Text, calls: List<WrittenCall> }
 
 fn create(caller: SignedIn<Text>, request: Request, new: NewGame) -> Response {
-  game = Game(new.title, caller.id, new_invitation(), Method(new.bells, new.notation, new.calls))
-  if game.status is :stuck {
-    fail bad_field("notation", "repeats a row in its first lead, whatever is called")
-  }
-
+  method = Method(new.bells, new.notation, new.calls)
   database.write(request, caller, (state, tx) => {
+    game = Game(new.title, tx.user_id, new_invitation(), method)
+    if game.status is :stuck {
+      fail bad_field("notation", "repeats a row in its first lead, whatever is called")
+    }
+
     id = tx.new_id()
-    state.save(id, game)
+    state.add(id, game)
     Created(views.of_game(tx.members, tx.user_id, id, game)).respond()
   })
 }

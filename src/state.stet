@@ -2,6 +2,7 @@
 import error
 import server/saved_state { Tx }
 import server/store
+import ./calling { ends_in_rounds }
 import ./game { Game, Seat }
 
 const max_games_per_captain = 200
@@ -14,6 +15,18 @@ data GameIndexes {
 
 GameIndexes is store.Indexes<Text, Game> {
   fn add_keys(edit self, _id: Text, game: Game) {
+    claim every key: Text {
+      @captain.has(key) == ((old @captain).has(key) or key == game.captain)
+    }
+
+    claim every key: Text {
+      @member.has(key) == ((old @member).has(key) or game.includes(key))
+    }
+
+    claim every key: Text {
+      @invitation.has(key) == ((old @invitation).has(key) or key == game.invitation)
+    }
+
     @captain.add(game.captain)
     @member.add(game.captain)
     for seat in game.seats {
@@ -59,6 +72,8 @@ pub fn State.page_of_games<T: Owned>(
   walk.page<T>(cursor, limit, (id, game) => describe(id, game))
 }
 
+pub fn State.add(edit self, id: Str, take game: Game) { @games.insert(id, game) }
+
 pub fn State.save(edit self, id: Str, take game: Game) { @games.put(id, game) }
 
 pub fn State.remove(edit self, id: Str) { @games.remove(id) }
@@ -85,7 +100,8 @@ pub State is saved_state.Stored {
       else => was?.captain == now?.captain
     })
 
-    tx.guard_rule("a game belongs to the captain who started it", by_captain)
+    kept_by_captain = tx.keeps_rule("a game belongs to the captain who started it", by_captain)
+    proved require kept_by_captain
 
     in_turn = games.all_changes(before.games, (_, was, now) => match (was, now) {
       (none, some(game)) => game.turns.is_empty()
@@ -93,20 +109,34 @@ pub State is saved_state.Stored {
       (_, none) => true
     })
 
-    tx.guard_rule("a lead is only added in turn, or taken back by the captain", in_turn)
+    kept_in_turn =
+      tx.keeps_rule("a lead is only added in turn, or taken back by the captain", in_turn)
+    proved require kept_in_turn
+
+    same_status = games.all_changes(before.games, (_, was, now) => {
+      was?.turns != now?.turns or was?.status == now?.status
+    })
+
+    kept_same_status = tx.keeps_rule("a game's status only changes with its turns", same_status)
+    proved require kept_same_status
 
     same_method = games.all_changes(before.games, (_, was, now) => {
       was is none or now is none or was?.method == now?.method
     })
 
-    tx.guard_rule("a game's method never changes", same_method)
+    kept_same_method = tx.keeps_rule("a game's method never changes", same_method)
+    proved require kept_same_method
 
     own_seats = games.all_changes(before.games, (_, was, now) => match (was, now) {
       (some(earlier), some(later)) => are_fair_seats(earlier, later, tx.user_id)
       else => true
     })
 
-    tx.guard_rule("only its ringer takes a seat, and only they or the captain empty it", own_seats)
+    kept_own_seats = tx.keeps_rule(
+      "only its ringer takes a seat, and only they or the captain empty it",
+      own_seats,
+    )
+    proved require kept_own_seats
 
     within_quota = games.count_by(it => it.captain, tx.user_id) <= max_games_per_captain
     tx.guard_rule(
@@ -114,6 +144,32 @@ pub State is saved_state.Stored {
       within_quota,
       message: "You are captain of 200 games already. Delete one first.",
     )
+
+    // These would be slow to test at each change, so they're only proved.
+    if not tx.skips_proof {
+      proved require if before.is_sound() { after.is_sound() }
+      proved require if before.is_sound() { keeps_finished_games(before, after) }
+    }
+  }
+}
+
+// Every saved game's turns can be rung, and its status agrees with them.
+spec fn State.is_sound(self) -> Bool {
+  every id: Text {
+    if @games.row(id) is some(game) { game.is_sound() }
+  }
+}
+
+pub proof fn new_state_is_sound() { claim State {}.is_sound() }
+
+// Once the bells are home, the composition never changes. This goes by the rows, and not `status`.
+spec fn keeps_finished_games(before: State, after: State) -> Bool {
+  every id: Text {
+    if before.games.row(id) is some(was)
+        and after.games.row(id) is some(now)
+        and ends_in_rounds(was.rows()) {
+      now.rows() == was.rows() and now.turns == was.turns
+    }
   }
 }
 

@@ -1,6 +1,7 @@
 // These tests break each rule in `State.rules` on purpose. The routes never do, so nothing else
 // would notice if a rule were weakened.
 import ./examples
+import ./method { Method }
 
 fn game_of(captain: Str) -> Game { Game("Tuesday", captain, "code", examples.plain_bob_minor()) }
 
@@ -19,12 +20,16 @@ fn may_replace(user_id: Str, was: Game, now: Game) -> Bool {
 
 // Returns whether the rules let `user_id` make this edit, when the only game is "g".
 fn is_allowed(user_id: Str, game: Game, make_edit: fn(edit State)) -> Bool {
+  broken_rule(user_id, game, make_edit) is none
+}
+
+fn broken_rule(user_id: Str, game: Game, make_edit: fn(edit State)) -> Text? {
   var before = State {}
   before.save("g", game)
   var after = copy before, tx = saved_state.fake_tx(user_id, Moment.epoch())
   make_edit(edit after)
   saved_state.run_rules(before, after, edit tx)
-  tx.broken_rule is none
+  "{try tx.broken_rule}"
 }
 
 test "a game belongs to the captain who started it" {
@@ -73,6 +78,13 @@ test "only its ringer takes a seat, and only they or the captain empty it" {
   expect not may_replace("ann", each(alone, left), together)
   expect not may_replace("cy", together, left)
   expect not may_replace("ann", together, alone)
+}
+
+// No method of Game changes just its status, so this takes another method, and names the rule.
+test "a game's status only changes with its turns" {
+  stuck = Game("Tuesday", "ann", "code", Method(4, "x14.14x", []))
+  expect broken_rule("ann", game_of("ann"), state => state.save("g", stuck))
+    == "a game's status only changes with its turns"
 }
 
 test "a game's method never changes" {
