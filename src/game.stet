@@ -85,8 +85,18 @@ pub fn Game.rings_again(self) -> Composition {
   @composition()
 }
 
-// Whether the member may see this game.
+// Only a game's captain, and its ringers who haven't left, may see it.
+pub spec fn Game.is_open_to(self, member: Str) -> Bool {
+  @captain == member or any seat in @seats { seat.member == member and not seat.has_left }
+}
+
+pub spec fn Game.differs_only_in_invitation(self, other: Game) -> Bool {
+  identical(other, Game { ..self, invitation: other.invitation })
+}
+
 pub fn Game.includes(self, member: Str) -> Bool {
+  claim result == @is_open_to(member)
+
   @captain == member or @seats.any(seat => seat.member == member and not seat.has_left)
 }
 

@@ -8,11 +8,10 @@ import ./bad_input { bad_field }
 import ./composition { Refusal, max_length }
 import ./game { Denial, Game, Title }
 import ./method { Method, WrittenCall }
-import ./rows { Bell, Stage }
-import ./sheet
+import ./replies { GameList, WayHome }
+import ./rows { Stage }
 import ./state { database }
-import ./views { GameView, Summary }
-import ./way_home
+import ./views { GameView }
 
 pub fn add_routes(edit router: http.Router<Text>) {
   router.write("POST /games", create)
@@ -112,49 +111,25 @@ fn denied(denial: Denial) -> error.Error {
 type PageSize = Int where 1 <= it <= 200
 data Wanted is http.Query { from: Text = "", limit: PageSize = 50 }
 
-data GameList { games: List<Summary>, next: Text? }
-GameList is Json { writes_null = true }
-
 fn list(caller: SignedIn<Text>, request: Request, wanted: Wanted) -> GameList {
   people = database.members()
-  database.read(request, state => {
-    page = state.page_of_games(caller.id, wanted.from, wanted.limit, (id, game) => {
-      views.summary(people, id, game)
-    })
-
-    GameList { games: page.items, next: page.next }
-  })
+  database.read(request, state => replies.list(state, people, caller.id, wanted.from, wanted.limit))
 }
 
 fn show(caller: SignedIn<Text>, request: Request, id: Str) -> GameView {
   people = database.members()
-  database.read(request, state => views.of_game(people, caller.id, id, state.game(caller.id, id)))
+  database.read(request, state => replies.show(state, people, caller.id, id))
 }
 
-data WayHome { calls: List<Text>? }
-WayHome is Json { writes_null = true }
-
 fn hint(caller: SignedIn<Text>, request: Request, id: Str) -> WayHome {
-  database.read(request, state => {
-    game = state.game(caller.id, id)
-    calls = way_home.find(game.composition()) else return WayHome { calls: none }
-    WayHome { calls: calls.map(call => Text(game.method.calls[call].name)) }
-  })
+  database.read(request, state => replies.hint(state, caller.id, id))
 }
 
 fn print_all(caller: SignedIn<Text>, request: Request, id: Str) -> Response {
   people = database.members()
-  http.text(200, database.read(request, state => {
-    game = state.game(caller.id, id)
-    sheet.for_every_bell(game, game.seats.map(seat => views.name_of(people, seat.member)))
-  }))
+  http.text(200, database.read(request, state => replies.print_all(state, people, caller.id, id)))
 }
 
-// Bells are numbered from 1 here, so the tenth is 10 and not its symbol.
 fn print_bell(caller: SignedIn<Text>, request: Request, id: Str, bell: Int) -> Response {
-  http.text(200, database.read(request, state => {
-    game = state.game(caller.id, id)
-    if not 1 <= bell <= game.method.stage { fail error.not_found() }
-    sheet.for_one_bell(game, Bell(bell - 1))
-  }))
+  http.text(200, database.read(request, state => replies.print_bell(state, caller.id, id, bell)))
 }

@@ -20,7 +20,7 @@ GameIndexes is store.Indexes<Text, Game> {
     }
 
     claim every key: Text {
-      @member.has(key) == ((old @member).has(key) or game.includes(key))
+      @member.has(key) == ((old @member).has(key) or game.is_open_to(key))
     }
 
     claim every key: Text {
@@ -43,12 +43,12 @@ pub State is store.Tables
 
 pub const database = saved_state.Database<State>.new()
 
+pub spec fn State.stored(self, id: Str) -> Game? { @games.row(id) }
+
 // A game that the member isn't part of gets 404, as if it didn't exist.
 pub fn State.game(self, member: Str, id: Str) -> Game {
-  claim if succeeds {
-    result.captain == member
-      or any seat in result.seats { seat.member == member and not seat.has_left }
-  }
+  claim succeeds == (@stored(id) is some(game) and game.is_open_to(member))
+  claim if succeeds { identical(@stored(id), some(result)) }
 
   game = error.found(@games.get(id))
   if not game.includes(member) { fail error.not_found() }
@@ -156,7 +156,7 @@ pub State is saved_state.Stored {
 // Every saved game's turns can be rung, and its status agrees with them.
 spec fn State.is_sound(self) -> Bool {
   every id: Text {
-    if @games.row(id) is some(game) { game.is_sound() }
+    if @stored(id) is some(game) { game.is_sound() }
   }
 }
 
@@ -165,8 +165,8 @@ pub proof fn new_state_is_sound() { claim State {}.is_sound() }
 // Once the bells are home, the composition never changes. This goes by the rows, and not `status`.
 spec fn keeps_finished_games(before: State, after: State) -> Bool {
   every id: Text {
-    if before.games.row(id) is some(was)
-        and after.games.row(id) is some(now)
+    if before.stored(id) is some(was)
+        and after.stored(id) is some(now)
         and ends_in_rounds(was.rows()) {
       now.rows() == was.rows() and now.turns == was.turns
     }

@@ -1,0 +1,52 @@
+// The reply to each GET, as a function of the stored games and the viewer. privacy.stet proves what
+// they can't give away, so put a GET's logic here and not in its handler.
+import error
+import json { Json }
+import server/members { Members }
+import ./rows { Bell }
+import ./sheet
+import ./state { State }
+import ./views { GameView, Summary }
+import ./way_home
+
+pub data GameList { games: List<Summary>, next: Text? }
+pub GameList is Json { writes_null = true }
+
+pub fn list(state: State, people: Members, viewer: Str, cursor: Str, limit: Int) -> GameList {
+  // Each entry is the summary of a game that the viewer is part of.
+  claim every entry in result.games {
+    any id: Text {
+      state.stored(id) is some(game)
+        and game.is_open_to(viewer)
+        and entry == views.summary(people, id, game)
+    }
+  }
+
+  page = state.page_of_games(viewer, cursor, limit, (id, game) => views.summary(people, id, game))
+  GameList { games: page.items, next: page.next }
+}
+
+pub fn show(state: State, people: Members, viewer: Str, id: Str) -> GameView {
+  views.of_game(people, viewer, id, state.game(viewer, id))
+}
+
+pub data WayHome { calls: List<Text>? }
+pub WayHome is Json { writes_null = true }
+
+pub fn hint(state: State, viewer: Str, id: Str) -> WayHome {
+  game = state.game(viewer, id)
+  calls = way_home.find(game.composition()) else return WayHome { calls: none }
+  WayHome { calls: calls.map(call => Text(game.method.calls[call].name)) }
+}
+
+pub fn print_all(state: State, people: Members, viewer: Str, id: Str) -> Text {
+  game = state.game(viewer, id)
+  sheet.for_every_bell(game, game.seats.map(seat => views.name_of(people, seat.member)))
+}
+
+// Bells are numbered from 1 here, so the tenth is 10 and not its symbol.
+pub fn print_bell(state: State, viewer: Str, id: Str, bell: Int) -> Text {
+  game = state.game(viewer, id)
+  if not 1 <= bell <= game.method.stage { fail error.not_found() }
+  sheet.for_one_bell(game, Bell(bell - 1))
+}
