@@ -1,7 +1,8 @@
 // What the server says about a game, as JSON.
 import json { Json }
 import server/members { Members }
-import ./composition { Composition, Refusal, Status, max_length }
+import ./calling { can_follow, ends_in_rounds, with_lead }
+import ./composition { Composition, Refusal, Status, is_reason, max_length }
 import ./touch { Repeat }
 import ./game { Game }
 import ./method { Method, WrittenCall }
@@ -80,11 +81,18 @@ pub fn of_game(people: Members, viewer: Str, id: Str, game: Game) -> GameView {
 }
 
 fn choices(composition: Composition) -> List<ChoiceView> {
+  claim result.size
+    == if ends_in_rounds(composition.touch.rows) { 0 } else { composition.method.calls.size }
+  claim every call, choice in result { is_fair_choice(choice, composition, call) }
+
   if composition.touch.is_home() { return [] }
   List.filled_by(composition.method.calls.size, call => of_choice(composition, call))
 }
 
 fn of_choice(composition: Composition, call: Size) -> ChoiceView {
+  require not composition.touch.is_home() and call < composition.method.calls.size
+  claim is_fair_choice(result, composition, call)
+
   name = composition.method.calls[call].name
   if composition.refusal(call) is some(refusal) {
     return ChoiceView { call: name, refusal: explain(composition.method, refusal) }
@@ -95,7 +103,20 @@ fn of_choice(composition: Composition, call: Size) -> ChoiceView {
   ChoiceView { call: name, ends: rows[rows.size - 1].text(), points }
 }
 
+// A call that can follow shows the row that it ends on. Any other has the true reason why it can't.
+spec fn is_fair_choice(choice: ChoiceView, composition: Composition, call: Int) -> Bool {
+  (method, so_far) = (composition.method, composition.touch.rows)
+  all = with_lead(method, so_far, call)
+  method.calls.get(call)?.name == choice.call and match choice.refusal {
+    none => can_follow(method, so_far, call) and choice.ends == all[all.size - 1].text()
+    some(text) => not can_follow(method, so_far, call)
+      and any refusal: Refusal { is_reason(refusal, all) and text == explain(method, refusal) }
+  }
+}
+
 fn explain(method: Method, refusal: Refusal) -> Text {
+  claim if refusal is :repeat(repeat) { result == of_repeat(method, repeat).message }
+
   match refusal {
     :repeat(repeat) => of_repeat(method, repeat).message
     :too_long => "That call would take the game past {max_length} changes."
@@ -158,6 +179,11 @@ pub fn of_repeat(method: Method, repeat: Repeat) -> RepeatView {
   claim result.row == repeat.row.text()
   claim is_at(result.first_rung, repeat.first, method)
   claim is_at(result.repeated_at, repeat.again, method)
+
+  // The sentence names the same row and place as the fields do.
+  claim result.message
+    == "That call would repeat {result.row}, first rung at row {result.first_rung.number}, "
+      + "which is change {result.first_rung.change} of lead {result.first_rung.lead}."
 
   (row, first) = (repeat.row.text(), whereabouts(method, repeat.first))
   place = "row {first.number}, which is change {first.change} of lead {first.lead}"
