@@ -1,5 +1,6 @@
 import ./examples { called, grandsire_doubles, plain_bob_minor, with_bob_and_single }
 import ./method { Position }
+import ./model { model_ring }
 
 test "a plain course of Bob Minor has its well-known lead heads" {
   course = called(plain_bob_minor(), "ppppp")
@@ -27,36 +28,6 @@ test "a repeat is found by its lead and its change" {
 test "a composition is stuck when every call would repeat a row" {
   expect called(plain_bob_minor(), "p").status() == :ringing
   expect Composition(Method(4, "x14.14x", [])).status() == :stuck
-}
-
-// The model holds rows as text, and reads the places straight from the notation.
-fn model_next(row: Str, places: Str) -> Text {
-  var next = "", at = 0
-  while at < row.size {
-    if places.contains("{at + 1}") {
-      next.add(row[at..at + 1])
-      at += 1
-    } else {
-      next.add("{row[at + 1..at + 2]}{row[at..at + 1]}")
-      at += 2
-    }
-  }
-
-  next
-}
-
-type Outcome = rung(List<Text>) | repeats(Text, Int, Int)
-
-fn model_ring(so_far: [Text], lead: [Text]) -> Outcome {
-  var all = copy so_far
-  for places in lead {
-    row = model_next(all[all.size - 1], places)
-    if row == all[0] { return :rung(all + [row]) }
-    if all.find(row) is some(first) { return :repeats(row, first, all.size) }
-    all.push(row)
-  }
-
-  :rung(all)
 }
 
 const changes_on_five: List<Text> = ["1", "3", "5", "123", "125", "145", "345"]

@@ -4,11 +4,12 @@ import tasks
 import server/access_test { Customer }
 import server/request_search
 import server/scenarios {
-  Reply, TestClient, anonymous, as_user, becomes_true, checkpoint, day, kill, start, stored_rows,
-  wait,
+  Reply, TestClient, anonymous, as_user, becomes_true, checkpoint, day, kill, power_loss, start,
+  stored_rows, wait,
 }
 import server/two_worlds
 import ./method { WrittenCall }
+import ./model { Band, Call, Member, small_game }
 
 fn with_server(scenario: fn()) { scenarios.run(main, scenario) }
 
@@ -297,6 +298,115 @@ test "whatever fails, an accepted call is kept and a retry isn't rung twice" wit
     expect call(keyed, path, "bob").status() == 201
     expect ann.get(path).int_at("leads.size") == 1
   })
+}
+
+type SeatNumber = Int where 1 <= it <= 3
+
+type Step =
+  | call(Member, Call)
+  | take_back(Member)
+  | join(Member)
+  | empty_seat(Member, SeatNumber)
+  | power_cut
+
+// A step by just anyone is mostly refused, so before each, whoever is next may make a call.
+test "the server agrees with a plain model of a game" (steps: [(Call?, Step); 12]) with scenarios {
+  set_time_limit(5m)
+  with_server(() => {
+    clients = Member.all.map(member => sign_up(member.name))
+    path = "/games/{clients[0].post("/games", small_game).text_at("id")}"
+    var band = Band {}
+    for (next_call, step) in steps {
+      if next_call is some(call) and band.turn() is some(ringer) {
+        take_step(edit band, clients, path, :call(ringer, call))
+      }
+
+      take_step(edit band, clients, path, step)
+    }
+  })
+}
+
+fn take_step(edit band: Band, clients: [TestClient], path: Str, step: Step) {
+  match step {
+    :call(member, choice) =>
+      check_call(edit band, member, choice, call(clients[Int(member)], path, choice.name))
+    :take_back(member) => {
+      reply = clients[Int(member)].delete("{path}/leads/{band.leads.size}")
+      expect reply.status() == band.take_back(member)
+    }
+    :join(member) => {
+      invitation = clients[0].get(path).text_at("invitation")
+      reply = clients[Int(member)].post("/invitations/{invitation}", "")
+      expect reply.status() == band.join(member)
+      expect member == :ann or not reply.contains(invitation)
+    }
+    :empty_seat(member, seat) => {
+      reply = clients[Int(member)].delete("{path}/seats/{seat}")
+      expect reply.status() == band.empty_seat(member, seat)
+    }
+    :power_cut => {
+      power_loss()
+      start([])
+    }
+  }
+
+  check_game(band, clients[0].get(path))
+  check_paths(band, clients[0].get("{path}/composition").body)
+  for member in Member.all {
+    client = clients[Int(member)]
+    listed = client.get("/games")
+    expect client.get(path).status() == if band.is_seen_by(member) { 200 } else { 404 }
+    expect listed.int_at("games.size") == if band.is_seen_by(member) { 1 } else { 0 }
+    if band.is_seen_by(member) { expect listed.text_at("games.0.status") == band.status() }
+  }
+}
+
+fn check_call(edit band: Band, member: Member, choice: Call, reply: Reply) {
+  (earlier, was_next) = (band.rows().size, band.turn() == member)
+  expect reply.status() == band.call(member, choice)
+  if reply.status() == 201 {
+    expect reply.json_at("rows") == json.encode(band.rows()[earlier..])
+  } else if was_next and band.outcome(choice) is :repeats(row, first, again) {
+    expect reply.text_at("row") == row
+    expect reply.json_at("first_rung") == whereabouts(first)
+    expect reply.json_at("repeated_at") == whereabouts(again)
+  }
+}
+
+// A lead of the small game has three changes.
+fn whereabouts(number: Int) -> Text {
+  lead = number.ceil_div(3)
+  json.object()
+    .put("number", number)
+    .put("lead", lead)
+    .put("change", number - 3 * (lead - 1))
+    .finish()
+}
+
+fn check_game(band: Band, game: Reply) {
+  expect game.text_at("status") == band.status() and game.text_at("row") == band.rows().last()
+  expect game.json_at("turn")
+    == if band.turn() is some(next) { json.quote(next.name) } else { "null" }
+  expect game.int_at("leads.size") == band.leads.size
+  for at, lead in band.leads {
+    expect game.text_at("leads.{at}.ringer") == lead.ringer.name
+    expect game.text_at("leads.{at}.call") == lead.call.name
+    expect game.text_at("leads.{at}.ends") == lead.rows.last()
+  }
+}
+
+// The sheet has each row with its number, and then each bell in its own place.
+fn check_paths(band: Band, sheet: Str) {
+  (_, grid) = sheet.cut_text("The path of each bell:\n")
+  lines = (grid else panic("the sheet has no rows")).lines().filter(line => not line.contains("-"))
+  expect lines.size == band.rows().size
+  for number, row in band.rows() {
+    words = lines[number].words().list()
+    expect words[0] == "{number}" and words[1] == row
+    for at, bell in "1234".bytes {
+      expect words[2 + at].bytes == row.bytes.map(other => if other == bell { bell } else { '.' })
+    }
+  }
 }
 
 fn set_up_customer(name: Str) -> Customer {
