@@ -15,6 +15,7 @@ data Choice is Json { call: Text, refusal: Text? }
 data Game is Json { id: Text, status: Text, length: Int, row: Text, choices: List<Choice> }
 data Move is Json { call: Text }
 data Played is Json { rows: List<Text> }
+data Refused is Json { error: Text }
 data WayHome is Json { calls: List<Text>? }
 
 const rounds = "1234567890ETABCD"
@@ -65,6 +66,14 @@ fn check_rows(rows: [Text]) {
   }
 }
 
+fn check_too_long(api: web.Client, id: Str) {
+  call = web.Request { method: "POST", body: :json(`{"call":"plain"}`) }
+  :response(reply) = api.send("/games/{id}/leads", call) else panic("a call gets no reply")
+  if reply.status != 409 or json.decode<Refused>(reply.body).error != "too_long" {
+    panic("a call past the limit isn't refused as too long")
+  }
+}
+
 fn check_sheet(api: web.Client, path: Url, rows: [Text]) {
   sheet = api.get(path).body.utf8() else panic("the sheet isn't text")
   (_, grid) = sheet.cut_text("The path of")
@@ -82,6 +91,7 @@ fn main() {
   id = api.post_json<Game>("/games", json.encode(largest_game())).id
   rows = ring_to_the_limit(api, id)
   check_rows(rows)
+  check_too_long(api, id)
 
   // The game is really on the disk.
   _ = exec.stop(server, :kill, 0s)
