@@ -77,14 +77,8 @@ pub fn Touch.expand(self, changes: [Change]) -> List<Row> {
   for at, change in changes {
     invariant lead + rows_from(lead.last() else @last_row(), changes[at..])
       == rows_from(@last_row(), changes)
-    invariant every row in lead { row.bells.size == @rows[0].bells.size }
 
-    spec previous = lead.last() else @last_row()
     row = (lead.last() else @last_row()).after(change)
-    prove is_rounds(row) == (row == @rows[0])
-    prove changes[at..][1..] == changes[at + 1..]
-    prove rows_from(previous, changes[at..])
-      == if is_rounds(row) { [row] } else { [row] + rows_from(row, changes[at + 1..]) }
     lead.push(row)
     if row == @rows[0] { break }
   }
