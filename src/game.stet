@@ -155,6 +155,13 @@ pub fn Game.leave(edit self, member: Str) {
 // the invitation, so it's replaced.
 pub fn Game.empty_seat(edit self, member: Str, at: Size, new_invitation: Str) {
   require at < @seats.size
+  claim succeeds == (member == @seats[at].member or member == @captain)
+  claim if succeeds and member != @seats[at].member { @invitation == new_invitation }
+
+  // Unless they're its captain, whoever had the seat can no longer see the game.
+  claim if succeeds and @is_sound() and @seats[at].member != @captain {
+    not @is_open_to(@seats[at].member)
+  }
 
   if @seats[at].member != member {
     if member != @captain { fail Denial.not_captain }

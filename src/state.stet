@@ -57,6 +57,10 @@ pub fn State.game(self, member: Str, id: Str) -> Game {
 
 // Returns the game that has this invitation, with its id.
 pub fn State.game_inviting(self, invitation: Str) -> (Text, Game) {
+  claim if succeeds {
+    result.1.invitation == invitation and identical(@stored(result.0), some(result.1))
+  }
+
   error.found(@games.find(it => it.invitation, invitation))
 }
 
