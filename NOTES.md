@@ -20,7 +20,7 @@ SPEC.md is a brief, so these were decided here. The owner may want them otherwis
 4. Nobody calls out of turn, and a turn is only played once.
 5. A call that was accepted is never lost, unless the captain takes it back or deletes the game. Once
    the bells are home, the composition never changes.
-6. Only a game's captain and its ringers can see it.
+6. Only a game's captain and its ringers can see it, and only its captain is shown its invitation.
 
 ## Other rules
 - Rows are numbered from 0, which is the opening rounds. Leads, changes, seats and bells count from 1.

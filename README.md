@@ -93,23 +93,52 @@ be captain of 200 games.
 
 ## What's checked
 
-**Proved,** of the rows that the server works out for any method and any calls:
+A proof covers the calls that return, so it doesn't rule out a panic unless it says so. Those about
+saved games take the store's word for what it keeps.
+
+**Proved of the ringing,** for any method and any calls:
 - No row appears twice, except for the starting order at the very end.
 - No bell moves more than one place between rows, and every row has every bell once.
-- A call is only refused as a repeat if it would repeat a row. The refusal has the first such row,
-  and the number, lead and change at which it was first rung.
+- A game's rows are just those that its turns give. Each lead is the method's pattern, with the call's
+  changes in place of its last ones. The turn that a game keeps has the call that was named.
+- The ringer who is next may make any call that repeats no row and stays within 40,320 changes, if any
+  `from` that they send is right. No other call is accepted, and a refused one leaves the game as it was.
+- A refusal for a repeat has the first row that would be repeated, and the number, lead and change at
+  which it was first rung. Its sentence says the same, and so do a game's `choices`.
+- A game is `home` just when its rows end in rounds, and `stuck` just when no call can follow.
+- Turns go round in the order of the seats, and pass over only those who have left.
+- A row's text has each bell's symbol in order, so no two rows look alike.
 
-It's also proved that a refused call leaves the game as it was, that a call is only accepted from the
-ringer who is next, and that looking up a game by its id only works for its captain and its ringers.
-Who is next, and the code that passes these answers between a request and its reply, are only tested.
+These stop at the values that a reply is made from. That the route passes on the caller's own call,
+and sends back those values, is only tested.
 
-**Checked on every save:** a lead is only added by the ringer who is next, or taken back by the
-captain. A game's method never changes, and nor do its calls once the bells are home. Only its captain
-can delete a game, and nobody is given a seat by someone else. A way home is rung through before it's
-suggested.
+**Proved of every route and job that saves:**
+- A saved game's turns can be rung again without a panic, and its `status` agrees with them.
+- Once its rows end in rounds, a game's rows and turns never change, though it can be deleted.
+- A lead is only added by the ringer who is next, or taken back by the captain, one at a time.
+- A game's method and captain never change, and only its captain can delete it.
+- Nobody is given a seat by someone else, and only its ringer or the captain empties one.
 
-**Only tested:** reading notation, which changes a call replaces, and that a true call is accepted
-(against well-known methods and a plain model); scoring; noticing that a game is stuck; the printed
-sheets; the list of games; finding a way home; calls that arrive together; and that an accepted call
-survives a crash or a power cut. test/run.stet rings a game of the greatest length on 16 bells
-through the built server.
+The first two start from an empty store, and nothing checks them as the server runs, so they don't
+cover data that was edited by hand. The rest are also checked on every save.
+
+**Proved of privacy:**
+- Someone who is neither a game's captain nor a current ringer gets the same reply about it, its way
+  home and its sheets as if it didn't exist. Each entry in their list is of a game that they're in.
+- For anyone but the captain, none of those replies depends on the invitation. Nor does a game's entry
+  in the list, or the reply to joining it or to an accepted call.
+- An invitation finds only the game that has it. Dropping a ringer replaces it, and hides the game
+  from them.
+
+These trust each route to pass the real caller, cover only the replies that src/privacy.stet lists,
+and say nothing of timing. It's only tested that a write's refusal, or the order and pages of the list,
+give nothing away, and that an invitation stays out of the log.
+
+**Checked as the server runs:** a captain has at most 200 games, and a way home is rung through before
+it's suggested.
+
+**Only tested:** reading notation; scoring; which rows are shown for each lead, and the printed sheets;
+that the list has all of your games; that a stale `from` is refused; finding a way home; calls that
+arrive together; and that an accepted call survives a crash or a power cut. The whole server is also
+compared with a plain model of a small game, and test/run.stet rings a game of the greatest length on
+16 bells through the built server.
