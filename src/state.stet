@@ -153,6 +153,7 @@ pub State is saved_state.Stored {
     if not tx.skips_proof {
       proved require if before.is_sound() { after.is_sound() }
       proved require if before.is_sound() { keeps_finished_games(before, after) }
+      proved require changes_one_game_at_most(before, after)
     }
   }
 }
@@ -173,6 +174,18 @@ spec fn keeps_finished_games(before: State, after: State) -> Bool {
         and after.stored(id) is some(now)
         and ends_in_rounds(was.rows()) {
       now.rows() == was.rows() and now.turns == was.turns
+    }
+  }
+}
+
+// Other writers wait for a change, and the store refuses one that's too large. A game's size has a
+// limit, but the number that a member is in doesn't, so work on several takes a change for each.
+spec fn changes_one_game_at_most(before: State, after: State) -> Bool {
+  every a: Text {
+    every b: Text {
+      a == b
+        or identical(before.stored(a), after.stored(a))
+        or identical(before.stored(b), after.stored(b))
     }
   }
 }
