@@ -8,3 +8,5 @@ limits src/main.stet
   may edit ($DATA or data) including $MORE_DATA
   // That would let a change past the rules in src/state.stet that are only proved.
   nobody may use saved_state.Tx.skip_proof
+  // This hands out the store's Operator, which is only needed to delete a removed member's data.
+  only src/accounts may use saved_state.Database.background

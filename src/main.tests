@@ -273,6 +273,25 @@ test "a game goes on when a ringer deletes their account, and ends when its capt
   })
 }
 
+test "whatever fails, a deleted account ends up out of every game" with scenarios {
+  with_server(() => {
+    (ann, bo) = (sign_up("ann"), sign_up("bo"))
+    for _ in 0..2 { _ = start_game(ann, [bo]) }
+    paths = List.filled_by(2, _ => start_game(bo, [ann]))
+    simulate(() => {
+      _ = ann.delete("/me")
+      wait(5s)
+    })
+
+    // If the first request was lost, this one deletes the account.
+    _ = ann.delete("/me")
+    expect becomes_true(15m, () => {
+      bo.get("/games").int_at("games.size") == 2
+        and paths.all(path => bo.get(path).json_at("ringers.1.has_left") == "true")
+    })
+  })
+}
+
 test "when several calls arrive together, a turn is played once" with scenarios {
   with_server(() => {
     (ann, bo, cy) = (sign_up("ann"), sign_up("bo"), sign_up("cy"))

@@ -82,14 +82,17 @@ pub fn State.save(edit self, id: Str, take game: Game) { @games.put(id, game) }
 
 pub fn State.remove(edit self, id: Str) { @games.remove(id) }
 
-// Deletes the games that a removed member was captain of, and takes them out of the others. The
-// library calls it as that member.
-pub fn State.remove_member(edit self, edit tx: Tx, _member_id: Str) {
+// Deletes one game that a removed member was captain of, or else takes them out of one of the
+// others. The library calls it as that member, in a change each time, until it returns false.
+pub fn State.remove_member(edit self, edit tx: Tx, _member_id: Str) -> Bool {
   State { games: _ } = self  // A new table won't compile until it's listed here.
-  for id in @games.all_with_key(it => it.captain, tx.user_id).keys() { @games.remove(id) }
-  for id in @games.all_with_key(it => it.member, tx.user_id).keys() {
-    _ = @games.update(id, game => game.leave(tx.user_id))
+  if @games.all_with_key(it => it.captain, tx.user_id).limit(1).keys() is [id] {
+    @games.remove(id)
+    return true
   }
+
+  [id] = @games.all_with_key(it => it.member, tx.user_id).limit(1).keys() else return false
+  @games.update(id, game => game.leave(tx.user_id))
 }
 
 pub State is saved_state.Stored {

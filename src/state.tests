@@ -108,6 +108,7 @@ test "a captain has at most 200 games" {
 test "a removed member's games are deleted, and nobody else's are" {
   var state = State {}, tx = saved_state.fake_tx("ann", Moment.epoch())
   for captain in ["ann", "bo"] { state.save(captain, game_of(captain)) }
-  state.remove_member(edit tx, "ann")
+  expect state.remove_member(edit tx, "ann")
+  expect not state.remove_member(edit tx, "ann")
   expect state.games.all().keys() == ["bo"]
 }
