@@ -1,5 +1,6 @@
+import random
 import ./examples { called, grandsire_doubles, plain_bob_minor, with_bob_and_single }
-import ./method { Position }
+import ./method { Position, WrittenCall }
 import ./model { model_ring }
 
 test "a plain course of Bob Minor has its well-known lead heads" {
@@ -28,6 +29,23 @@ test "a repeat is found by its lead and its change" {
 test "a composition is stuck when every call would repeat a row" {
   expect called(plain_bob_minor(), "p").status() == :ringing
   expect Composition(Method(4, "x14.14x", [])).status() == :stuck
+}
+
+test "at the limit, a call that repeats a row still names it, and only a true one is too long" {
+  // The last call rings one change twice, so it always goes back to the row of two changes before.
+  lead = ["14", "18", "1T", "12"].map(last => "{"x1D".repeat(15)}x{last}").join("")
+  endings = ["14", "16", "18", "1234", "1D.1D"]
+  calls = List.filled_by(5, at => WrittenCall { name: "call-{at}", notation: endings[at] })
+  var longest = Composition(Method(16, lead, calls)), rng = random.new(1)
+  for _ in 0..1_000 {
+    longest.ring(rng.below(5)) catch _ {}
+  }
+
+  expect longest.length() == 40_320
+
+  expect longest.ring(5) fails :repeat(Repeat { first: 40_445, again: 40_447, .. })
+  expect longest.ring(0) fails :too_long
+  expect longest.status() == :stuck
 }
 
 const changes_on_five: List<Text> = ["1", "3", "5", "123", "125", "145", "345"]
