@@ -3,7 +3,7 @@ import ./calling { can_be_rung, can_follow, is_over_limit, rows_for, status_afte
 import ./method { Method }
 import ./rows { Row }
 import ./scoring { Points }
-import ./touch { Repeat, Touch, is_first_repeat }
+import ./touch { Repeat, Touch, is_first_repeat, is_true }
 
 // The number of rows on eight bells, and the most that a band has ever rung.
 pub const max_length = 40_320
@@ -73,11 +73,12 @@ pub fn Composition.refusal(self, call: Size) -> Refusal? {
   :repeat(try @touch.repeat_in(@method.lead(call)))
 }
 
-// `all` is the rows that there would be, if the refused call were rung.
+// `all` is the rows that there would be, if the refused call were rung. If they have a repeat, no
+// other reason will do.
 pub spec fn is_reason(refusal: Refusal, all: [Row]) -> Bool {
   match refusal {
-    :too_long => is_over_limit(all)
-    :repeat(repeat) => not is_over_limit(all) and is_first_repeat(repeat, all)
+    :repeat(repeat) => is_first_repeat(repeat, all)
+    :too_long => is_true(all) and is_over_limit(all)
   }
 }
 
