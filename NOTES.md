@@ -29,8 +29,8 @@ SPEC.md is a brief, so these were decided here. The owner may want them otherwis
 - A call's name is 1 to 20 lower-case letters, digits or hyphens, and a title is one line of up to 80
   characters.
 - Backward rounds scores as one run. The closing rounds scores only as a homecoming.
-- A call that would take a game past 40,320 changes is refused as `too_long`, even if it would also
-  repeat a row.
+- A call that would take a game past 40,320 changes is refused as `too_long`, unless it would repeat
+  a row. Then it's refused for the repeat.
 - Turns go in the order that ringers joined. Anyone with the invitation may join until the bells are
   home. A turn has no time limit, so the captain drops a ringer who has gone quiet.
 - Taking a lead back takes back its points, and the turn goes to whoever follows the lead before it.

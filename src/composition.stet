@@ -69,8 +69,8 @@ pub fn Composition.refusal(self, call: Size) -> Refusal? {
   claim (result is none) == can_follow(@method, @touch.rows, call)
   claim if result is some(refusal) { is_reason(refusal, with_lead(@method, @touch.rows, call)) }
 
-  if @is_too_long(call) { return :too_long }
-  :repeat(try @touch.repeat_in(@method.lead(call)))
+  if @touch.repeat_in(@method.lead(call)) is some(repeat) { return :repeat(repeat) }
+  if @is_too_long(call) { :too_long } else { none }
 }
 
 // `all` is the rows that there would be, if the refused call were rung. If they have a repeat, no
@@ -102,8 +102,9 @@ pub fn Composition.ring(edit self, call: Size) {
   claim if fails { identical(self, old self) }
   claim if fails refusal { is_reason(refusal, with_lead(@method, @touch.rows, call)) }
 
-  if @is_too_long(call) { fail Refusal.too_long }
-  @touch.ring(@method.lead(call)) catch repeat { fail Refusal.repeat(repeat) }
+  lead = @method.lead(call)
+  if @is_too_long(call) and @touch.repeat_in(lead) is none { fail Refusal.too_long }
+  @touch.ring(lead) catch repeat { fail Refusal.repeat(repeat) }
   @calls.push(call)
 }
 
