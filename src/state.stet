@@ -135,8 +135,9 @@ pub State is saved_state.Stored {
     proved require kept_same_method
 
     own_seats = games.all_changes(before.games, (_, was, now) => match (was, now) {
+      (none, some(game)) => game.seats.all(seat => seat.member == tx.user_id)
       (some(earlier), some(later)) => are_fair_seats(earlier, later, tx.user_id)
-      else => true
+      (_, none) => true
     })
 
     kept_own_seats = tx.keeps_rule(

@@ -35,7 +35,8 @@ fn broken_rule(user_id: Str, game: Game, make_edit: fn(edit State)) -> Text? {
 test "a game belongs to the captain who started it" {
   expect is_allowed("ann", played([]), state => state.games.remove("g"))
   expect not is_allowed("bo", played([]), state => state.games.remove("g"))
-  expect not is_allowed("bo", played([]), state => state.save("h", game_of("ann")))
+  expect broken_rule("bo", played([]), state => state.save("h", game_of("ann")))
+    == "a game belongs to the captain who started it"
   expect not is_allowed("bo", played([]), state => state.save("g", game_of("bo")))
 }
 
@@ -44,7 +45,8 @@ test "leads are added one at a time, by the ringer whose turn it is" {
   expect not may_replace("ann", played(["bob"]), played(["bob", "plain"]))
   expect not may_replace("bo", played(["bob"]), played(["plain", "plain"]))
   expect not may_replace("bo", played(["bob"]), played(["bob", "plain", "plain", "plain"]))
-  expect not is_allowed("ann", played([]), state => state.save("h", played(["bob"])))
+  expect broken_rule("ann", played([]), state => state.save("h", played(["bob"])))
+    == "a lead is only added in turn, or taken back by the captain"
 }
 
 test "a ringer is only passed over if they've left" {
@@ -78,6 +80,7 @@ test "only its ringer takes a seat, and only they or the captain empty it" {
   expect not may_replace("ann", each(alone, left), together)
   expect not may_replace("cy", together, left)
   expect not may_replace("ann", together, alone)
+  expect not is_allowed("ann", alone, state => state.save("h", together))
 }
 
 // No method of Game changes just its status, so this takes another method, and names the rule.
