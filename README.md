@@ -138,7 +138,7 @@ give nothing away, and that an invitation stays out of the log.
 it's suggested.
 
 **Only tested:** reading notation; scoring; which rows are shown for each lead, and the printed sheets;
-that the list has all of your games; that a stale `from` is refused; finding a way home; calls that
-arrive together; and that an accepted call survives a crash or a power cut. The whole server is also
-compared with a plain model of a small game, and test/run.stet rings a game of the greatest length on
-16 bells through the built server.
+that the list has all of your games; finding a way home; calls that arrive together; and that an
+accepted call survives a crash or a power cut. The whole server is also compared with a plain model of
+a small game, and test/run.stet rings a game of the greatest length on 16 bells through the built
+server.

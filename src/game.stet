@@ -190,6 +190,9 @@ pub fn Game.play(edit self, member: Str, call_name: Str, from: Str? = none) -> C
       and @rows() == with_lead(@method, (old self).rows(), turn.call)
   }
 
+  // A call is only made from the row that the ringer says they saw.
+  claim if succeeds and from is some(row) { (old self).rows().last()?.text() == row.upper_ascii() }
+
   claim if succeeds { result.calls == @calls() and result.touch.rows == @rows() }
   claim if fails { identical(self, old self) }
   claim if fails Refusal(refusal) {
