@@ -11,6 +11,18 @@ SPEC.md is a brief, so these were decided here. The owner may want them otherwis
 - **What scores?** A run of four or more bells at either end of a row, and bringing the bells home.
   README.md has the points.
 - **Does a refused call cost the turn?** No. The same ringer chooses again.
+- **Should the captain be trusted with the result?** They are. They can drop a rival, or take leads
+  back, so that the homecoming falls to them. A dropped ringer can't print the composition.
+- **Should deleting an account delete the band's finished games?** It does, if that member was their
+  captain. They could be kept for the other ringers instead.
+- **Should an empty seat be freed?** It isn't, so once 31 others have joined, nobody new ever can.
+- **How hard should the hint look?** It gives up after a fixed amount of work, and then says null, as
+  it does when there's no way home. In Plain Bob Royal it misses one after just a plain lead and a
+  bob. It could search further, or say that it gave up.
+- **Should taking a lead back name its row, as a call's `from` does?** It names only the lead's number.
+  If that lead has been called afresh, a retry with no `idempotency-key` takes back the new call.
+- **May a dropped ringer get an old reply again?** For a day they do, by repeating a write with its
+  `idempotency-key`. It has nothing new, but a repeated join looks as if it worked. It could get 409.
 
 ## Rules that must always hold
 1. No row appears twice, except for the starting order at the very end.
@@ -28,6 +40,7 @@ SPEC.md is a brief, so these were decided here. The owner may want them otherwis
   moves no bell. It doesn't have to have a way home.
 - A call's name is 1 to 20 lower-case letters, digits or hyphens, and a title is one line of up to 80
   characters.
+- A space in notation separates changes as a dot does, so `12 34` is two changes and not `1234`.
 - Backward rounds scores as one run. The closing rounds scores only as a homecoming.
 - A call that would take a game past 40,320 changes is refused as `too_long`, unless it would repeat
   a row. Then it's refused for the repeat.
@@ -40,5 +53,6 @@ SPEC.md is a brief, so these were decided here. The owner may want them otherwis
 - Dropping a ringer replaces the game's invitation.
 - A captain who gives up their seat is still captain.
 - Deleting an account deletes the games that it was captain of, even finished ones. In other games,
-  its name becomes "(departed)".
+  its name becomes "(departed)" and its seat is emptied. The name changes at once, and the rest follows
+  shortly, a game at a time.
 - A composition can be printed before it's finished, and then says "not yet home".

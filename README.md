@@ -81,7 +81,7 @@ Send `Authorization: Bearer TOKEN` with all but the first.
 | `GET /games` | Your games, newest first, and whose turn it is in each. Pass `next` back as `?from=` |
 | `GET /games/:id` | The scores, the leads so far, and what each call would do next |
 | `POST /games/:id/leads` | Makes a `call`. Add `from`, the last row you saw, to be refused if the bells aren't there |
-| `GET /games/:id/way-home` | Suggests `calls` that come home. It's null if a short search finds none |
+| `GET /games/:id/way-home` | Suggests `calls` that come home. It's null if a short search finds none, which is usual on ten bells or more even when there's a way |
 | `GET /games/:id/composition` | Prints the calling and the rows, with every bell's path |
 | `GET /games/:id/composition/:bell` | Prints the path of one bell, from 1 to 16, and which bell it follows |
 | `DELETE /games/:id/leads/:lead` | The captain takes back the last lead, as when the game is `stuck` |
@@ -104,7 +104,8 @@ saved games take the store's word for what it keeps.
 - The ringer who is next may make any call that repeats no row and stays within 40,320 changes, if any
   `from` that they send is right. No other call is accepted, and a refused one leaves the game as it was.
 - A refusal for a repeat has the first row that would be repeated, and the number, lead and change at
-  which it was first rung. Its sentence says the same, and so do a game's `choices`.
+  which it was first rung. Its sentence says the same, and so do a game's `choices`. A call is only
+  refused as `too_long` if it repeats no row.
 - A game is `home` just when its rows end in rounds, and `stuck` just when no call can follow.
 - Turns go round in the order of the seats, and pass over only those who have left.
 - A row's text has each bell's symbol in order, so no two rows look alike.
@@ -115,30 +116,33 @@ and sends back those values, is only tested.
 **Proved of every route and job that saves:**
 - A saved game's turns can be rung again without a panic, and its `status` agrees with them.
 - Once its rows end in rounds, a game's rows and turns never change, though it can be deleted.
+- A save changes one game at most, so none grows with the number of games that a member is in.
 - A lead is only added by the ringer who is next, or taken back by the captain, one at a time.
 - A game's method and captain never change, and only its captain can delete it.
 - Nobody is given a seat by someone else, and only its ringer or the captain empties one.
 
-The first two start from an empty store, and nothing checks them as the server runs, so they don't
-cover data that was edited by hand. The rest are also checked on every save.
+The first two start from an empty store, so they don't cover data that was edited by hand. The last
+three are also checked on every save.
 
 **Proved of privacy:**
 - Someone who is neither a game's captain nor a current ringer gets the same reply about it, its way
   home and its sheets as if it didn't exist. Each entry in their list is of a game that they're in.
 - For anyone but the captain, none of those replies depends on the invitation. Nor does a game's entry
   in the list, or the reply to joining it or to an accepted call.
-- An invitation finds only the game that has it. Dropping a ringer replaces it, and hides the game
-  from them.
+- An invitation finds only the game that has it. Dropping a ringer hides the game from them, and
+  gives it the invitation that the route supplies. That this is a new one is only tested.
 
 These trust each route to pass the real caller, cover only the replies that src/privacy.stet lists,
 and say nothing of timing. It's only tested that a write's refusal, or the order and pages of the list,
-give nothing away, and that an invitation stays out of the log.
+give nothing away, and that an invitation stays out of the log. For a day, a write that's repeated with
+the same `idempotency-key` header gets its first reply again, even if its sender has since been dropped.
 
 **Checked as the server runs:** a captain has at most 200 games, and a way home is rung through before
 it's suggested.
 
 **Only tested:** reading notation; scoring; which rows are shown for each lead, and the printed sheets;
-that the list has all of your games; finding a way home; calls that arrive together; and that an
-accepted call survives a crash or a power cut. The whole server is also compared with a plain model of
-a small game, and test/run.stet rings a game of the greatest length on 16 bells through the built
-server.
+that the list has all of your games; finding a way home; calls that arrive together; that a deleted
+account ends up out of every game; and that an accepted call survives a crash or a power cut. The whole
+server is also compared with a plain model of a small game. Through the built server, test/run.stet
+rings a game of the greatest length on 16 bells, and test/leaving.stet deletes the account of a ringer
+who is in 2,000 games.

@@ -228,7 +228,7 @@ spec fn Game.may_play(self, member: Str, call_name: Str, from: Str?) -> Bool {
     and can_follow(@method, so_far, call)
 }
 
-// Takes back the last lead, which `number` has to name so that a repeated request can't take two.
+// Takes back the last lead. `number` has to name it, so a repeat can't take the one before too.
 pub fn Game.take_back(edit self, member: Str, number: Int) {
   claim succeeds
     == (member == @captain and old @status is not :home and 1 <= number == old @turns.size)
