@@ -2,27 +2,13 @@
 
 ## Open questions
 SPEC.md is a brief, so these were decided here. The owner may want them otherwise.
-- **How much does a turn ring?** One lead, which is one pass of the pattern. A call replaces the
-  lead's last changes, and "plain" is always on offer.
-- **What if the starting order turns up in the middle of a lead?** The game ends there, as it would
-  in a tower, and the rest of the lead isn't rung.
-- **What if every call would repeat a row?** The game is stuck, and nobody has won. The captain can
-  take leads back.
-- **What scores?** A run of four or more bells at either end of a row, and bringing the bells home.
-  README.md has the points.
-- **Does a refused call cost the turn?** No. The same ringer chooses again.
-- **Should the captain be trusted with the result?** They are. They can drop a rival, or take leads
-  back, so that the homecoming falls to them. A dropped ringer can't print the composition.
 - **Should deleting an account delete the band's finished games?** It does, if that member was their
   captain. They could be kept for the other ringers instead.
-- **Should an empty seat be freed?** It isn't, so once 31 others have joined, nobody new ever can.
 - **How hard should the hint look?** It gives up after a fixed amount of work, and then says null, as
   it does when there's no way home. In Plain Bob Royal it misses one after just a plain lead and a
   bob. It could search further, or say that it gave up.
 - **Should taking a lead back name its row, as a call's `from` does?** It names only the lead's number.
   If that lead has been called afresh, a retry with no `idempotency-key` takes back the new call.
-- **May a dropped ringer get an old reply again?** For a day they do, by repeating a write with its
-  `idempotency-key`. It has nothing new, but a repeated join looks as if it worked. It could get 409.
 
 ## Rules that must always hold
 1. No row appears twice, except for the starting order at the very end.
@@ -36,6 +22,11 @@ SPEC.md is a brief, so these were decided here. The owner may want them otherwis
 
 ## Other rules
 - Rows are numbered from 0, which is the opening rounds. Leads, changes, seats and bells count from 1.
+- A turn rings one lead, and "plain" is always on offer. A refused call doesn't cost the turn.
+- If rounds turns up in the middle of a lead, the game ends there, and the rest of the lead isn't rung.
+- If every call would be refused, the game is stuck, and nobody has won. The captain can take leads
+  back.
+- Only runs of four or more bells and bringing the bells home score. README.md has the points.
 - A method is refused if its first lead repeats a row whatever is called, or if one of its changes
   moves no bell. It doesn't have to have a way home.
 - A call's name is 1 to 20 lower-case letters, digits or hyphens, and a title is one line of up to 80
@@ -49,8 +40,12 @@ SPEC.md is a brief, so these were decided here. The owner may want them otherwis
 - Taking a lead back takes back its points, and the turn goes to whoever follows the lead before it.
 - A ringer who leaves keeps their seat and their points, and can still win, but can't see the game.
   The invitation brings them back to the same seat, even once the game is over. An empty seat still
-  counts toward the 32.
+  counts toward the 32, so once 31 others have joined, nobody new ever can.
 - Dropping a ringer replaces the game's invitation.
+- The captain is trusted with the result. They can drop a rival, or take leads back, so that the
+  homecoming falls to them. A dropped ringer can't print the composition.
+- For a day, a dropped ringer can get an old reply again, by repeating a write with its
+  `idempotency-key`. It has nothing new, but a repeated join looks as if it worked.
 - A captain who gives up their seat is still captain.
 - Deleting an account deletes the games that it was captain of, even finished ones. In other games,
   its name becomes "(departed)" and its seat is emptied. The name changes at once, and the rest follows
