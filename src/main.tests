@@ -17,16 +17,22 @@ fn sign_up(name: Str) -> TestClient {
   as_user(name).with_login(anonymous().post("/join", "name={name}&password={name}+password", :form))
 }
 
-// The body of a request for a game of Plain Bob Minor.
-fn new_game(title: Str) -> Text {
+// The body of a request for a game, which by default is of Plain Bob Minor.
+fn new_game(
+  title: Str,
+  bells: Int = 6,
+  notation: Str = "x16x16x16,12",
+  bob: Str = "14",
+  single: Str = "1234",
+) -> Text {
   calls = [
-    WrittenCall { name: "bob", notation: "14" },
-    WrittenCall { name: "single", notation: "1234" },
+    WrittenCall { name: "bob", notation: bob },
+    WrittenCall { name: "single", notation: single },
   ]
   json.object()
     .put("title", title)
-    .put("bells", 6)
-    .put("notation", "x16x16x16,12")
+    .put("bells", bells)
+    .put("notation", notation)
     .put("calls", calls)
     .finish()
 }
@@ -205,14 +211,48 @@ test "the captain gets a stuck band going again by taking a lead back" with scen
   })
 }
 
+fn follow_hint(ringer: TestClient, path: Str) {
+  hint = ringer.get("{path}/way-home")
+  for at in 0..hint.int_at("calls.size") {
+    call_in_turn([ringer], path, hint.text_at("calls.{at}"))
+  }
+
+  expect hint.text_at("outcome") == "found" and ringer.get(path).text_at("status") == "home"
+}
+
 test "a band that follows the hint comes home" with scenarios {
   with_server(() => {
     ann = sign_up("ann")
     path = start_game(ann)
     call_in_turn([ann], path, "plain bob single plain single")
-    hint = ann.get("{path}/way-home")
-    for at in 0..hint.int_at("calls.size") { call_in_turn([ann], path, hint.text_at("calls.{at}")) }
-    expect ann.get(path).text_at("status") == "home"
+    follow_hint(ann, path)
+  })
+}
+
+test "the hint finds a short way home on many bells" with scenarios {
+  (bells, notation, calls, row) = each(
+    (12, "x3Tx14x125Tx36x147Tx58x169Tx70x18x9Tx10xET,12", "plain plain", "19E7T5038264"),
+    (10, "x10x10x10x10x10,12", "plain bob", "1357920486"),
+  )
+  with_server(() => {
+    ann = sign_up("ann")
+    path = "/games/{ann.post("/games", new_game("Many bells", bells, notation)).text_at("id")}"
+    call_in_turn([ann], path, calls)
+    expect ann.get(path).text_at("row") == row
+    follow_hint(ann, path)
+    expect ann.get("{path}/way-home").body == `{"outcome":"found","calls":[]}`
+  })
+}
+
+test "the hint says that there's no way home, before the band gets stuck" with scenarios {
+  with_server(() => {
+    ann = sign_up("ann")
+    doubles = new_game("Doubles", 5, "5.1.5.1.5,125", "145", "123")
+    path = "/games/{ann.post("/games", doubles).text_at("id")}"
+    call_in_turn([ann], path, "bob plain bob plain single")
+    game = ann.get(path)
+    expect game.text_at("row") == "12435" and game.text_at("status") == "ringing"
+    expect ann.get("{path}/way-home").body == `{"outcome":"none","calls":null}`
   })
 }
 
