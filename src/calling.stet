@@ -37,6 +37,13 @@ pub spec fn can_be_rung(method: Method, calls: [Size]) -> Bool {
   every at, call in calls { can_follow(method, rows_for(method, calls[..at]), call) }
 }
 
+// These calls can be rung one after another from `so_far`, and then the bells are home.
+pub spec fn is_way_home(method: Method, so_far: [Row], calls: [Size]) -> Bool {
+  call = calls.first() else return ends_in_rounds(so_far)
+  can_follow(method, so_far, call)
+    and is_way_home(method, with_lead(method, so_far, call), calls[1..])
+}
+
 pub spec fn status_after(method: Method, so_far: [Row]) -> Status {
   if ends_in_rounds(so_far) { return :home }
   if any call in 0..method.calls.size { can_follow(method, so_far, call) } {

@@ -30,13 +30,22 @@ pub fn show(state: State, people: Members, viewer: Str, id: Str) -> GameView {
   views.of_game(people, viewer, id, state.game(viewer, id))
 }
 
-pub data WayHome { calls: List<Text>? }
+pub type Outcome = found | no_way | gave_up
+pub Outcome is Json { no_way as "none" }
+
+pub data WayHome { outcome: Outcome, calls: List<Text>? = none }
 pub WayHome is Json { writes_null = true }
 
 pub fn hint(state: State, viewer: Str, id: Str) -> WayHome {
   game = state.game(viewer, id)
-  calls = way_home.find(game.composition()) else return WayHome { calls: none }
-  WayHome { calls: calls.map(call => Text(game.method.calls[call].name)) }
+  match way_home.find(game.composition()) {
+    :found(calls) => WayHome {
+      outcome: :found,
+      calls: calls.map(call => Text(game.method.calls[call].name)),
+    }
+    :no_way => WayHome { outcome: :no_way }
+    :gave_up => WayHome { outcome: :gave_up }
+  }
 }
 
 pub fn print_all(state: State, people: Members, viewer: Str, id: Str) -> Text {

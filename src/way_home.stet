@@ -3,6 +3,7 @@
 // The search is breadth first, so what it finds is short. It goes on from each row only by the
 // first route that ends a lead there, and stops after a fixed amount of work, so it can miss a way
 // home.
+import ./calling { is_way_home }
 import ./composition { Composition }
 import ./rows { Change, Row }
 
@@ -19,23 +20,41 @@ type Search {
   work: Int = 0,
 }
 
-// Returns positions in the method's calls, which are none at all if the bells are home already.
-pub fn find(composition: Composition) -> List<Size>? {
-  if composition.touch.is_home() { return List<Size>() }
-  var search = Search {}
-  calls = try search.run(composition)
+// `found` has positions in the method's calls, which are none at all if the bells are home already.
+pub type Hint = found(List<Size>) | no_way | gave_up
 
-  // The search has its own test for repeats, so the game's rules get the last word.
+pub fn find(composition: Composition) -> Hint {
+  claim if result is :found(calls) {
+    is_way_home(composition.method, composition.touch.rows, calls)
+  }
+
+  if composition.touch.is_home() { return :found([]) }
+  var search = Search {}
+  calls = search.run(composition) else return :gave_up
+  if comes_home(composition, calls) { :found(calls) } else { :gave_up }
+}
+
+// A search has its own test for repeats, so the game's rules get the last word. Returns false if
+// the calls would make the game too long.
+fn comes_home(composition: Composition, calls: [Size]) -> Bool {
+  claim if result {
+    is_way_home(composition.method, composition.touch.rows, calls)
+  }
+
   var finished = copy composition
-  for call in calls {
+  for at, call in calls {
+    invariant identical(finished.method, composition.method)
+    invariant is_way_home(composition.method, composition.touch.rows, calls)
+      == is_way_home(composition.method, finished.touch.rows, calls[at..])
+
     finished.ring(call) catch refusal {
-      if refusal is :too_long { return none }
+      if refusal is :too_long { return false }
       panic("the way home repeats a row")
     }
   }
 
   if not finished.touch.is_home() { panic("the way home doesn't end in rounds") }
-  calls
+  true
 }
 
 fn Search.run(edit self, composition: Composition) -> List<Size>? {

@@ -1,22 +1,30 @@
+import random
+import ./method { Method, WrittenCall }
 import ./examples { called, grandsire_doubles, plain_bob_minor, with_bob_and_single }
 
-expect find(called(plain_bob_minor(), "")) == [1, 1, 1]
-expect find(called(plain_bob_minor(), "pppp")) == [0]
-expect find(called(plain_bob_minor(), "bbb")) == []
+expect find(called(plain_bob_minor(), "")) == :found([1, 1, 1])
+expect find(called(plain_bob_minor(), "pppp")) == :found([0])
+expect find(called(plain_bob_minor(), "bbb")) == :found([])
 
 test "there's no way home from a dead end" {
   cambridge = with_bob_and_single(6, "x3x4x2x3x4x5,2", "14", "1234")
-  expect find(called(cambridge, "s")) is none
+  expect find(called(cambridge, "s")) is :no_way
 }
 
 test "a way home may end in the middle of a lead" {
   hunt = with_bob_and_single(3, "3.1.3.1", "3", "1.3")
-  expect find(called(hunt, "p")) == [0]
+  expect find(called(hunt, "p")) == :found([0])
 }
 
 test "a way home is found from far out in Plain Bob Major" {
   major = with_bob_and_single(8, "x18x18x18x18,12", "14", "1234")
-  expect find(called(major, "bspbppsbpspb")) is not none
+  expect find(called(major, "bspbppsbpspb")) is :found(_)
+}
+
+test "a way home that is long isn't taken for a dead end" {
+  far_out = "spssssspspbsbbppbpspbbpbbspb"
+  expect called(plain_bob_minor(), far_out + "bpspbbpssspbbpbpbpbp").status() == :home
+  expect find(called(plain_bob_minor(), far_out)) is :found(_) | :gave_up
 }
 
 type Choice = Int where 0 <= it < 3
@@ -30,7 +38,7 @@ test "from anywhere, a way home is true, and is found if it takes one lead" (
     var next = copy composition
     next.ring(choice) catch _ { continue }
     if next.touch.is_home() {
-      expect find(composition)?.size == 1
+      expect find(composition) is :found([_])
       return
     }
 
@@ -38,4 +46,104 @@ test "from anywhere, a way home is true, and is found if it takes one lead" (
   }
 
   _ = find(composition)
+}
+
+// Tries every choice of calls, by the game's own rules, until one gets as far as `is_goal`.
+fn can_reach(composition: Composition, leads: Int, is_goal: fn(Composition) -> Bool) -> Bool {
+  if is_goal(composition) { return true }
+  if leads == 0 or composition.touch.is_home() { return false }
+  for call in 0..composition.method.calls.size {
+    if composition.refusal(call) is not none { continue }
+    var next = copy composition
+    next.ring(call)
+    if can_reach(next, leads - 1, is_goal) { return true }
+  }
+
+  false
+}
+
+fn check_hint(composition: Composition) {
+  match find(composition) {
+    :found(calls) => {
+      var finished = copy composition
+      for call in calls { finished.ring(call) }
+      expect finished.status() == :home
+    }
+    :no_way => expect not can_reach(composition, 40_320, next => next.touch.is_home())
+    :gave_up => {
+      expect not can_reach(composition, 12, next => next.touch.is_home())
+      expect can_reach(composition, 13, next => next.calls.size == composition.calls.size + 13)
+    }
+  }
+}
+
+const changes_on_five: List<Text> = ["1", "3", "5", "123", "125", "145", "345"]
+
+type Pick = Int where 0 <= it < 7
+
+fn notation_of(picks: [Pick]) -> Text { picks.map(pick => changes_on_five[pick]).join(".") }
+
+test "in any method, the hint only gives up on what's more than 12 leads away" (
+  picks: List<Pick>,
+  bob: [Pick; 1],
+  single: [Pick; 2],
+  choices: List<Choice>,
+) {
+  pattern = notation_of([2, 0, 2] + picks.first_items(5))
+  var composition =
+    Composition(with_bob_and_single(5, pattern, notation_of(bob), notation_of(single)))
+  for choice in choices {
+    if composition.touch.is_home() { break }
+    check_hint(composition)
+    composition.ring(choice) catch _ {}
+  }
+}
+
+test "late in a game, when few rows are left, the hint still looks 12 leads ahead" (seed: u32) {
+  var composition = Composition(plain_bob_minor()), rng = random.new(seed)
+  for _ in 0..100 {
+    var next = copy composition
+    next.ring(rng.below(3)) catch _ { continue }
+    if next.touch.is_home() { continue }
+    composition = next
+    if composition.calls.size >= 25 { check_hint(composition) }
+  }
+}
+
+// Rings a few random calls over and over, which comes home unless it repeats a row first.
+fn random_way_home(method: Method, edit rng: random.Rng) -> List<Size>? {
+  block = List.filled_by(1 + rng.below(6), _ => rng.below(3))
+  var composition = Composition(method)
+  while not composition.touch.is_home() {
+    composition.ring(block[composition.calls.size % block.size]) catch _ { return none }
+  }
+
+  composition.calls
+}
+
+test "on any number of bells, the last 12 leads of a composition can be found again" {
+  (bells, notation) = each(
+    (8, "x38x14x1258x36x14x58x16x78,12"),
+    (10, "x10x10x10x10x10,12"),
+    (12, "x3Tx14x125Tx36x147Tx58x169Tx70x18x9Tx10xET,12"),
+    (15, "C.1.C.1.C.1.C.1.C.1.C.1.C.1.C,12C"),
+    (16, "x1Dx1Dx1Dx1Dx1Dx1Dx1Dx1D,12"),
+  )
+  method = with_bob_and_single(bells, notation, "14", "1234")
+  var rng = random.new(1), tried = 0
+  while tried < 4 {
+    calls = random_way_home(method, edit rng) else continue
+    if calls.size < 12 { continue }
+    expect find(Composition(method, calls[..calls.size - 12])) is :found(_)
+    tried += 1
+  }
+}
+
+test "a game that's stuck has no way home, however many calls it has" (extra_calls: [Pick; 16]) {
+  // The lead repeats a row before it gets to the call.
+  calls = List.filled_by(each(0, 3, 16), at => {
+    WrittenCall { name: "call-{at}", notation: changes_on_five[extra_calls[at]] }
+  })
+
+  expect find(Composition(Method(5, "5.1.1.5", calls))) is :no_way
 }
