@@ -4,9 +4,6 @@
 SPEC.md is a brief, so these were decided here. The owner may want them otherwise.
 - **Should deleting an account delete the band's finished games?** It does, if that member was their
   captain. They could be kept for the other ringers instead.
-- **How hard should the hint look?** It gives up after a fixed amount of work, and then says null, as
-  it does when there's no way home. In Plain Bob Royal it misses one after just a plain lead and a
-  bob. It could search further, or say that it gave up.
 - **Should taking a lead back name its row, as a call's `from` does?** It names only the lead's number.
   If that lead has been called afresh, a retry with no `idempotency-key` takes back the new call.
 
@@ -19,6 +16,8 @@ SPEC.md is a brief, so these were decided here. The owner may want them otherwis
 5. A call that was accepted is never lost, unless the captain takes it back or deletes the game. Once
    the bells are home, the composition never changes.
 6. Only a game's captain and its ringers can see it, and only its captain is shown its invitation.
+7. The hint never says `none` when there's a way home, and every way that it gives can be rung to the
+   end.
 
 ## Other rules
 - Rows are numbered from 0, which is the opening rounds. Leads, changes, seats and bells count from 1.

@@ -81,7 +81,7 @@ Send `Authorization: Bearer TOKEN` with all but the first.
 | `GET /games` | Your games, newest first, and whose turn it is in each. Pass `next` back as `?from=` |
 | `GET /games/:id` | The scores, the leads so far, and what each call would do next |
 | `POST /games/:id/leads` | Makes a `call`. Add `from`, the last row you saw, to be refused if the bells aren't there |
-| `GET /games/:id/way-home` | Suggests `calls` that come home. It's null if a short search finds none, which is usual on ten bells or more even when there's a way |
+| `GET /games/:id/way-home` | Suggests `calls` that come home, or says that there's no way, as below |
 | `GET /games/:id/composition` | Prints the calling and the rows, with every bell's path |
 | `GET /games/:id/composition/:bell` | Prints the path of one bell, from 1 to 16, and which bell it follows |
 | `DELETE /games/:id/leads/:lead` | The captain takes back the last lead, as when the game is `stuck` |
@@ -90,6 +90,23 @@ Send `Authorization: Bearer TOKEN` with all but the first.
 
 A lead has at most 128 changes, and a game at most 40,320, with 16 calls and 32 ringers. A member can
 be captain of 200 games.
+
+### The way home
+
+| `outcome` | What it means | `calls` |
+|-|-|-|
+| `found` | These calls come home, though others may be shorter | A list, which is empty if the bells are home |
+| `none` | No calls, however many, come home within the game's limit, so leads have to be taken back | null |
+| `gave_up` | The search couldn't tell | null |
+
+With up to two calls besides plain, on any number of bells, it's `found` if there's a way home of 12
+leads or fewer, and `none` if every choice of calls gets stuck within 12 leads. With more calls it's
+only sure of fewer leads, down to 4 with 16 calls. A stuck game always gets `none`. Beyond that it may
+give up, though on up to eight bells it usually finds a way.
+
+A hint in a real method takes under a second: about a quarter of one to give up in Cambridge Maximus.
+The longest leads, with calls that replace all of them, take a few seconds. If many slow hints are
+under way at once, the next may get 429.
 
 ## What's checked
 
@@ -108,6 +125,8 @@ saved games take the store's word for what it keeps.
   refused as `too_long` if it repeats no row.
 - A game is `home` just when its rows end in rounds, and `stuck` just when no call can follow.
 - Turns go round in the order of the seats, and pass over only those who have left.
+- A way home that the hint gives can be rung to the end, and the bells are then home. The hint rings
+  it through to be sure, so that's checked on every call.
 - A row's text has each bell's symbol in order, so no two rows look alike.
 
 These stop at the values that a reply is made from. That the route passes on the caller's own call,
@@ -137,12 +156,12 @@ and say nothing of timing. It's only tested that a write's refusal, or the order
 give nothing away, and that an invitation stays out of the log. For a day, a write that's repeated with
 the same `idempotency-key` header gets its first reply again, even if its sender has since been dropped.
 
-**Checked as the server runs:** a captain has at most 200 games, and a way home is rung through before
-it's suggested.
+**Checked as the server runs:** a captain has at most 200 games.
 
 **Only tested:** reading notation; scoring; which rows are shown for each lead, and the printed sheets;
-that the list has all of your games; finding a way home; calls that arrive together; that a deleted
+that the list has all of your games; when the hint says `found` or `none`, and how long it takes; calls that arrive together; that a deleted
 account ends up out of every game; and that an accepted call survives a crash or a power cut. The whole
 server is also compared with a plain model of a small game. Through the built server, test/run.stet
-rings a game of the greatest length on 16 bells, and test/leaving.stet deletes the account of a ringer
+rings a game of the greatest length on 16 bells, test/hints.stet asks for the hardest hints, and
+test/leaving.stet deletes the account of a ringer
 who is in 2,000 games.

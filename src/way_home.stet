@@ -1,10 +1,11 @@
 // A hint for a band that has lost its way: calls that would bring the bells home from here.
 //
-// The search is breadth first, so what it finds is short. It goes on from each row only by the
-// first route that ends a lead there, and stops after a fixed amount of work, so it can miss a way
-// home.
+// There are two searches. The one here is breadth first, so what it finds is short, and on a few
+// bells it sees a long way. But it goes on from each row only by the first route that ends a lead
+// there, and stops after a fixed amount of work. So if it finds nothing, look_ahead.stet decides.
 import ./calling { is_way_home }
 import ./composition { Composition }
+import ./look_ahead
 import ./rows { Change, Row }
 
 // This is counted in rows. It's enough for every lead of Plain Bob Major with a bob and a single.
@@ -30,8 +31,16 @@ pub fn find(composition: Composition) -> Hint {
 
   if composition.touch.is_home() { return :found([]) }
   var search = Search {}
-  calls = search.run(composition) else return :gave_up
-  if comes_home(composition, calls) { :found(calls) } else { :gave_up }
+  if search.run(composition) is some(calls) and comes_home(composition, calls) {
+    return :found(calls)
+  }
+
+  hint = look_ahead.search(composition)
+  if hint is :found(calls) and not comes_home(composition, calls) {
+    panic("the way home is too long")
+  }
+
+  hint
 }
 
 // A search has its own test for repeats, so the game's rules get the last word. Returns false if

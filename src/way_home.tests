@@ -147,3 +147,20 @@ test "a game that's stuck has no way home, however many calls it has" (extra_cal
 
   expect find(Composition(Method(5, "5.1.1.5", calls))) is :no_way
 }
+
+// With 128 changes to a lead, a game has room for just 315 leads.
+fn longest_leads() -> Method {
+  lead = ["14", "18", "1T", "12"].map(last => "{"x1D".repeat(15)}x{last}").join("")
+  with_bob_and_single(16, lead, "14", "1234")
+}
+
+test "a way home may use the last change that a game has room for, and no more" {
+  set_time_limit(2m)
+  fits = "pssbbspppppppsb".repeat(21)
+  expect called(longest_leads(), fits).length() == 40_320
+  expect find(called(longest_leads(), fits[..303])) is :found(_)
+
+  // This would come home after 320 leads.
+  too_long = "bsspppbspsssbbbs".repeat(20)
+  expect find(called(longest_leads(), too_long[..each(308, 315)])) is :no_way
+}

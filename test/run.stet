@@ -16,7 +16,7 @@ data Game is Json { id: Text, status: Text, length: Int, row: Text, choices: Lis
 data Move is Json { call: Text }
 data Played is Json { rows: List<Text> }
 data Refused is Json { error: Text }
-data WayHome is Json { calls: List<Text>? }
+data WayHome is Json { outcome: Text, calls: List<Text>? }
 
 const rounds = "1234567890ETABCD"
 const longest_lead = 128
@@ -99,8 +99,8 @@ fn main() {
   game = api.get_json<Game>("/games/{id}")
   if game.length != longest_game or game.row != rows.last() { panic("a lead is lost") }
   if game.status != "stuck" { panic("the game can go past its limit") }
-  if api.get_json<WayHome>("/games/{id}/way-home").calls is not none {
-    panic("the hint is too long")
+  if api.get_json<WayHome>("/games/{id}/way-home") != WayHome { outcome: "none", calls: none } {
+    panic("a stuck game isn't told that there's no way home")
   }
 
   check_sheet(api, "/games/{id}/composition", rows)

@@ -1,0 +1,72 @@
+// Checks that the built server answers the hints that take the most work. It runs as test/run.stet
+// does.
+import exec
+import json { Json }
+import settings
+import web
+
+data Login is Json { name: Text, password: Text }
+data Joined is Json { token: Text }
+data Call is Json { name: Text, notation: Text }
+data NewGame is Json { title: Text, bells: Int, notation: Text, calls: List<Call> }
+data Game is Json { id: Text }
+data Move is Json { call: Text }
+data WayHome is Json { outcome: Text }
+
+// Starts the server, and waits until it says that it's ready.
+fn start() -> exec.Child {
+  program = settings.program("PROGRAM") else panic("PROGRAM isn't set")
+  options = exec.Start { output: :pipe, error: :inherit, overrides: exec.any_environment() }
+  :started(server) = exec.start(program, options) else panic("the server didn't start")
+  if Exec.stream(server, :output)?.next() is none { panic("the server didn't start") }
+  server
+}
+
+// Starts a game, rings a lead for each of the letters p, b and s, and returns the game's id.
+fn ring(api: web.Client, bells: Int, notation: Str, bob: Str, single: Str, letters: Str) -> Text {
+  calls: List<Call> = [Call { name: "b", notation: bob }, Call { name: "s", notation: single }]
+  new = NewGame { title: "Lost", bells, notation, calls }
+  id = api.post_json<Game>("/games", json.encode(new)).id
+  for letter in letters.chars {
+    move = Move { call: if letter == 'p' { "plain" } else { "{letter}" } }
+    _ = api.post_json<json.RawJson>("/games/{id}/leads", json.encode(move))
+  }
+
+  id
+}
+
+// Returns how long the hint took.
+fn check_hint(api: web.Client, id: Str, outcome: Str) -> Duration {
+  began = Clock.monotonic()
+  if api.get_json<WayHome>("/games/{id}/way-home").outcome != outcome {
+    panic("the hint has the wrong outcome")
+  }
+
+  Clock.monotonic() - began
+}
+
+fn main() {
+  url = settings.url("URL") else panic("URL isn't set")
+  var api = web.Client { site: web.site(url) }
+  server = start()
+  login = Login { name: "ann", password: "a long password" }
+  token = api.post_json<Joined>("/join", json.encode(login)).token
+  api.auth = web.bearer_from_secret(copy token, url)
+
+  // To give up, the hint has to try everything. Other scripts share the machine, so one quick
+  // answer is enough.
+  cambridge = "x3Tx14x125Tx36x147Tx58x169Tx70x18x9Tx10xET,12"
+  lost = ring(api, 12, cambridge, "14", "1234", "pbspppbspsppbbpsppbp")
+  if List.filled_by(5, _ => check_hint(api, lost, "gave_up")).all(time => time >= 1s) {
+    panic("a hint in a real method takes a second or more")
+  }
+
+  // These leads are of the greatest length, and each call replaces all of one. There's room in the
+  // game for just 12 more.
+  lead = ["14", "18", "1T", "12"].map(last => "{"x1D".repeat(15)}x{last}").join("")
+  (bob, single) = ("{lead.trim_suffix("12")}14", "{lead}34")
+  nearly_full = ring(api, 16, lead, bob, single, "bsspppbspsssbbbs".repeat(19)[..303])
+  _ = check_hint(api, nearly_full, "none")
+
+  _ = exec.stop(server, :term, 10s)
+}
