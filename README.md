@@ -125,6 +125,7 @@ saved games take the store's word for what it keeps.
   refused as `too_long` if it repeats no row.
 - A game is `home` just when its rows end in rounds, and `stuck` just when no call can follow.
 - Turns go round in the order of the seats, and pass over only those who have left.
+- The hint never says `none` when there's a way home, however long.
 - A way home that the hint gives can be rung to the end, and the bells are then home. The hint rings
   it through to be sure, so that's checked on every call.
 - A row's text has each bell's symbol in order, so no two rows look alike.
@@ -159,7 +160,7 @@ the same `idempotency-key` header gets its first reply again, even if its sender
 **Checked as the server runs:** a captain has at most 200 games.
 
 **Only tested:** reading notation; scoring; which rows are shown for each lead, and the printed sheets;
-that the list has all of your games; when the hint says `found` or `none`, and how long it takes; calls that arrive together; that a deleted
+that the list has all of your games; that the hint only gives up where it may, and how long it takes; calls that arrive together; that a deleted
 account ends up out of every game; and that an accepted call survives a crash or a power cut. The whole
 server is also compared with a plain model of a small game. Through the built server, test/run.stet
 rings a game of the greatest length on 16 bells, test/hints.stet asks for the hardest hints, and

@@ -1,7 +1,11 @@
 // Tries every choice of calls for the next few leads. So it misses no way home that's as near as
 // that, and can tell when there's none at all.
-import ./composition { Composition, max_length }
-import ./packed { PackedChange, PackedRow }
+import ./calling { is_way_home, with_lead }
+import ./composition { Composition }
+import ./method { Method }
+import ./packed { PackedChange, PackedRow, changes_stand_for }
+import ./rows { Row }
+import ./trail { Trail, extended, is_under_way, progress, stand_for }
 import ./way_home { Hint }
 
 // This is how far it looks with up to two calls besides plain.
@@ -17,21 +21,25 @@ fn leads_to_try(calls: Int) -> Int {
 
 pub fn search(composition: Composition) -> Hint {
   require not composition.touch.is_home()
-
-  method = composition.method
-  leads = List.filled_by(method.calls.size, call => {
-    method.lead(call).map(change => packed.of_change(change))
-  })
-
-  var fork = method.pattern.size
-  for call in method.calls { fork = min(fork, method.pattern.size - call.changes.size) }
-  var search = Search {
-    stem: leads[0][..fork],
-    endings: leads.map(lead => copy lead[fork..]),
-    trail: Trail { rows: Set.of(composition.touch.rows.map(row => packed.of_row(row))) },
+  claim if result is :no_way {
+    every calls: List<Size> {
+      not is_way_home(composition.method, composition.touch.rows, calls)
+    }
   }
 
-  if search.explore(leads_to_try(leads.size)) is some(calls) { return :found(calls) }
+  method = composition.method
+  var search = Search(composition)
+  prove every calls: List<Size> {
+    if is_way_home(method, composition.touch.rows, calls) {
+      gets_home(search.stem, search.endings, search.trail.rows.keys(), calls)
+    }
+  } by {
+    if is_way_home(method, composition.touch.rows, calls) {
+      misses_no_way(search, search.trail.rows.keys(), method, composition.touch.rows, calls)
+    }
+  }
+
+  if search.explore(leads_to_try(method.calls.size)) is some(calls) { return :found(calls) }
   if search.can_go_further { :gave_up } else { :no_way }
 }
 
@@ -44,9 +52,54 @@ type Search {
   can_go_further: Bool = false,
 }
 
+fn Search.new(composition: Composition) -> Search {
+  require not composition.touch.is_home()
+  claim result.is_for(composition.method)
+  claim stand_for(result.trail.rows.keys(), composition.touch.rows)
+
+  method = composition.method
+  var fork = method.pattern.size
+  for at, call in method.calls {
+    invariant 0 <= fork <= method.pattern.size
+    invariant every other in 0..at {
+      fork + method.calls[other].changes.size <= method.pattern.size
+    }
+
+    fork = min(fork, method.pattern.size - call.changes.size)
+  }
+
+  Search {
+    stem: packed.of_changes(method.pattern[..fork]),
+    endings: List.filled_by(
+      method.calls.size,
+      call => packed.of_changes(method.lead(call)[fork..]),
+    ),
+    trail: Trail(composition.touch),
+  }
+}
+
 // Returns calls that come home from the end of the trail. It may leave rows on the trail, for the
 // caller to take off.
-fn Search.explore(edit self, leads_left: Int) -> List<Size>? {
+fn Search.explore(edit self, leads_left: Size) -> List<Size>? {
+  spec start = (old @trail).rows.keys()
+  claim identical(@stem, old @stem) and identical(@endings, old @endings)
+  claim @trail.rows.size >= start.size and @trail.rows.keys()[..start.size] == start
+  claim if old @can_go_further { @can_go_further }
+  claim terminates
+  claim if result is none and not @can_go_further {
+    every calls: List<Size> { not gets_home(@stem, @endings, start, calls) }
+  }
+
+  prove every ending in @endings {
+    extended(start, @stem + ending) == extended(extended(start, @stem), ending)
+      and progress(start, @stem + ending) == match progress(start, @stem) {
+        :rung => progress(extended(start, @stem), ending)
+        ended => ended
+      }
+  } by {
+    trail.in_two_parts(start, @stem, ending)
+  }
+
   if leads_left == 0 and @can_go_further { return none }
   match @trail.ring(@stem) {
     :refused => return none
@@ -56,10 +109,18 @@ fn Search.explore(edit self, leads_left: Int) -> List<Size>? {
 
   fork = @trail.rows.size
   for call in 0..@endings.size {
+    invariant identical(@stem, old @stem) and identical(@endings, old @endings)
+    invariant @trail.rows.keys() == extended(start, @stem)
+    invariant if old @can_go_further { @can_go_further }
+    invariant @can_go_further or every calls: List<Size> {
+      if calls.size > 0 and calls[0] < call { not gets_home(@stem, @endings, start, calls) }
+    }
+
     match @trail.ring(@endings[call]) {
       :refused => {}
       :home => return [call]
       :rung if leads_left == 0 => @can_go_further = true
+      // allow(deep-input): it goes one level deeper for each lead, and tries 13 at most.
       :rung => if @explore(leads_left - 1) is some(rest) { return [call] + rest }
     }
 
@@ -69,25 +130,48 @@ fn Search.explore(edit self, leads_left: Int) -> List<Size>? {
   none
 }
 
-// The game's rows and then the search's, in the order that they're rung.
-type Trail { rows: Set<PackedRow> }
-
-type Progress = rung | home | refused
-
-// Adds a row for each change, until one is rounds, is a repeat or is past the game's limit.
-fn Trail.ring(edit self, changes: [PackedChange]) -> Progress {
-  rounds = @rows.key_at(0)
-  var row = copy @rows.key_at(@rows.size - 1)
-  for change in changes {
-    if @rows.size > max_length { return :refused }
-    row = row.after(change)
-    if row == rounds { return :home }
-    if not @rows.add(row) { return :refused }
+// These calls bring a trail home, or the first few of them do.
+spec fn gets_home(
+  stem: [PackedChange],
+  endings: [List<PackedChange>],
+  rows: [PackedRow],
+  calls: [Size],
+) -> Bool {
+  if calls.size == 0 or calls[0] >= endings.size { return false }
+  lead = stem + endings[calls[0]]
+  match progress(rows, lead) {
+    :refused => false
+    :home => true
+    :rung => gets_home(stem, endings, extended(rows, lead), calls[1..])
   }
-
-  :rung
 }
 
-fn Trail.truncate(edit self, size: Size) {
-  while @rows.size > size { @rows.swap_remove(@rows.key_at(@rows.size - 1)) }
+spec fn Search.is_for(self, method: Method) -> Bool {
+  @endings.size == method.calls.size
+    and every call, ending in @endings { changes_stand_for(@stem + ending, method.lead(call)) }
+}
+
+// Every way home in the game is one for the search too.
+proof fn misses_no_way(
+  search: Search,
+  rows: [PackedRow],
+  method: Method,
+  so_far: [Row],
+  calls: [Size],
+) {
+  require search.is_for(method) and stand_for(rows, so_far) and is_under_way(so_far)
+  require so_far[0].bells.size == method.stage and is_way_home(method, so_far, calls)
+  claim gets_home(search.stem, search.endings, rows, calls)
+
+  lead = search.stem + search.endings[calls[0]]
+  trail.keeps_up(rows, lead, so_far, method.lead(calls[0]))
+  if progress(rows, lead) is :rung {
+    misses_no_way(
+      search,
+      extended(rows, lead),
+      method,
+      with_lead(method, so_far, calls[0]),
+      calls[1..],
+    )
+  }
 }

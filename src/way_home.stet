@@ -29,6 +29,13 @@ pub fn find(composition: Composition) -> Hint {
     is_way_home(composition.method, composition.touch.rows, calls)
   }
 
+  // No calls come home from here, however many there are.
+  claim if result is :no_way {
+    every calls: List<Size> {
+      not is_way_home(composition.method, composition.touch.rows, calls)
+    }
+  }
+
   if composition.touch.is_home() { return :found([]) }
   var search = Search {}
   if search.run(composition) is some(calls) and comes_home(composition, calls) {

@@ -1,0 +1,138 @@
+// The rows that a search has rung so far, which it can add to and take back quickly.
+import ./calling { ends_in_rounds, is_over_limit }
+import ./composition { max_length }
+import ./packed { PackedChange, PackedRow, changes_stand_for }
+import ./rows { Change, Row, is_rounds }
+import ./touch { Touch, is_true, rows_from }
+
+// `rows` has the game's rows and then the search's, in the order that they're rung.
+pub type Trail { pub readonly rows: Set<PackedRow> }
+  claim @rows.size >= 1
+
+pub type Progress = rung | home | refused
+
+pub fn Trail.new(touch: Touch) -> Trail {
+  require not touch.is_home() and touch.rows[0].bells.size <= 16
+  claim stand_for(result.rows.keys(), touch.rows)
+
+  all = touch.rows.map(row => packed.of_row(row))
+  prove every later in 0..all.size {
+    every earlier in 0..later { all[earlier] != all[later] }
+  } by {
+    if all[earlier] == all[later] {
+      packed.stands_for_one_row(all[later], touch.rows[earlier], touch.rows[later])
+    }
+  }
+
+  Trail { rows: Set.of(all) }
+}
+
+// Adds a row for each change, until one is rounds, is a repeat or is past the game's limit.
+pub fn Trail.ring(edit self, changes: [PackedChange]) -> Progress {
+  claim result == progress((old @rows).keys(), changes)
+  claim if result is :rung { @rows.keys() == extended((old @rows).keys(), changes) }
+  claim @rows.size >= old @rows.size and @rows.keys()[..old @rows.size] == (old @rows).keys()
+
+  rounds = @rows.key_at(0)
+  var row = copy @rows.key_at(@rows.size - 1)
+  for at, change in changes {
+    invariant @rows.size >= old @rows.size and @rows.keys()[..old @rows.size] == (old @rows).keys()
+    invariant row == @rows.keys()[@rows.size - 1]
+    invariant progress(@rows.keys(), changes[at..]) == progress((old @rows).keys(), changes)
+    invariant extended(@rows.keys(), changes[at..]) == extended((old @rows).keys(), changes)
+
+    if @rows.size > max_length { return :refused }
+    row = row.after(change)
+    if row == rounds { return :home }
+    if not @rows.add(row) { return :refused }
+  }
+
+  :rung
+}
+
+pub fn Trail.truncate(edit self, size: Size) {
+  require 1 <= size <= @rows.size
+  claim @rows.keys() == (old @rows).keys()[..size]
+
+  while @rows.size > size {
+    invariant size <= @rows.size <= old @rows.size
+      and @rows.keys() == (old @rows).keys()[..@rows.size]
+
+    @rows.swap_remove(@rows.key_at(@rows.size - 1))
+  }
+}
+
+// The rest of this file shows that a trail refuses nothing that the game would accept.
+
+pub spec fn stand_for(trail: [PackedRow], all: [Row]) -> Bool {
+  trail.size == all.size and every at, row in all { trail[at].stands_for(row) }
+}
+
+pub spec fn extended(trail: [PackedRow], steps: [PackedChange]) -> [PackedRow] {
+  if trail.size == 0 or steps.size == 0 { return trail }
+  extended(trail + [trail[trail.size - 1].after(steps[0])], steps[1..])
+}
+
+pub spec fn progress(trail: [PackedRow], steps: [PackedChange]) -> Progress {
+  if trail.size == 0 or steps.size == 0 { return :rung }
+  row = trail[trail.size - 1].after(steps[0])
+  if trail.size > 40_320 { return :refused }
+  if row == trail[0] { return :home }
+  if trail.has(row) { :refused } else { progress(trail + [row], steps[1..]) }
+}
+
+// A lead can be rung in two parts.
+pub proof fn in_two_parts(trail: [PackedRow], first: [PackedChange], second: [PackedChange]) {
+  require trail.size >= 1
+  claim extended(trail, first + second) == extended(extended(trail, first), second)
+  claim progress(trail, first + second) == match progress(trail, first) {
+    :rung => progress(extended(trail, first), second)
+    ended => ended
+  }
+
+  if first.size > 0 {
+    prove (first + second)[1..] == first[1..] + second
+    in_two_parts(trail + [trail[trail.size - 1].after(first[0])], first[1..], second)
+  }
+}
+
+pub spec fn is_under_way(so_far: [Row]) -> Bool {
+  so_far.size >= 1
+    and is_rounds(so_far[0])
+    and not ends_in_rounds(so_far)
+    and every row in so_far { row.bells.size == so_far[0].bells.size }
+}
+
+// If the game accepts these changes, the trail comes home or else keeps up with it.
+pub proof fn keeps_up(trail: [PackedRow], steps: [PackedChange], so_far: [Row], changes: [Change]) {
+  require stand_for(trail, so_far) and changes_stand_for(steps, changes) and is_under_way(so_far)
+  require every change in changes { change.sources.size == so_far[0].bells.size }
+
+  spec all = so_far + rows_from(so_far[so_far.size - 1], changes)
+
+  require is_true(all) and not is_over_limit(all)
+
+  claim progress(trail, steps) is not :refused
+  claim if progress(trail, steps) is :rung {
+    stand_for(extended(trail, steps), all) and is_under_way(all)
+  }
+
+  if changes.size > 0 {
+    (last, row) = (so_far[so_far.size - 1], so_far[so_far.size - 1].after(changes[0]))
+    next = trail[trail.size - 1].after(steps[0])
+    packed.changes_agree(trail[trail.size - 1], steps[0], last, changes[0])
+    prove all[so_far.size] == row
+    if is_rounds(row) {
+      prove row == so_far[0]
+      packed.is_packed_one_way(next, trail[0], row)
+    } else {
+      prove every at in 0..trail.size { trail[at] != next } by {
+        prove all[at] == so_far[at]
+        if trail[at] == next { packed.stands_for_one_row(next, so_far[at], row) }
+      }
+
+      prove all == (so_far + [row]) + rows_from(row, changes[1..])
+      keeps_up(trail + [next], steps[1..], so_far + [row], changes[1..])
+    }
+  }
+}
