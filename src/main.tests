@@ -313,6 +313,68 @@ test "a game goes on when a ringer deletes their account, and ends when its capt
   })
 }
 
+// Waits for the server to take a deleted account out of its games.
+fn delete_account(member: TestClient) {
+  expect member.delete("/me").status() == 204
+  wait(1m)
+}
+
+const touch_of_108 = "plain bob bob plain bob bob plain bob bob"
+
+test "a finished game outlasts its captain's account, until its last ringer goes" with scenarios {
+  with_server(() => {
+    (ann, bo) = (sign_up("ann"), sign_up("bo"))
+    path = start_game(ann, [bo])
+    call_in_turn([ann, bo], path, touch_of_108)
+    join = "/invitations/{ann.get(path).text_at("invitation")}"
+    paths = bo.get("{path}/composition/6").body
+    delete_account(ann)
+    if each(false, true) {
+      kill()
+      start([])
+    }
+
+    game = bo.get(path)
+    expect game.text_at("captain") == "(departed)" and not game.contains("invitation")
+    expect game.text_at("status") == "home" and game.int_at("length") == 108
+    expect game.json_at("ringers.0")
+      == `{"seat":1,"name":"(departed)","has_left":true,"points":32,"winner":true}`
+    expect game.json_at("ringers.1")
+      == `{"seat":2,"name":"bo","has_left":false,"points":0,"winner":false}`
+    expect bo.get("/games").int_at("games.size") == 1
+    expect bo.get("{path}/composition").body.contains("32  (departed)  wins")
+    expect bo.get("{path}/composition/6").body == paths
+
+    for target in [path, "{path}/seats/1", "{path}/leads/9"] {
+      refused = bo.delete(target)
+      expect refused.status() == 403 and refused.text_at("error") == "not_captain"
+    }
+
+    expect bo.delete("{path}/seats/2").status() == 204
+    expect bo.post(join, "").status() == 404 and stored_rows("games").is_empty()
+  })
+}
+
+test "a captain's unfinished games, and those with nobody else left, go with their account"
+    with scenarios {
+  with_server(() => {
+    (bo, cy) = (sign_up("bo"), sign_up("cy"))
+    paths = [start_game(cy, [bo]), start_game(cy), start_game(cy, [bo])]
+    call_in_turn([cy], paths[0], "plain")
+    call_in_turn([cy], paths[1], touch_of_108)
+    call_in_turn([cy, bo], paths[2], touch_of_108)
+    expect bo.delete("{paths[2]}/seats/2").status() == 204
+    invitations = paths.map(path => cy.get(path).text_at("invitation"))
+
+    delete_account(cy)
+    for invitation in invitations {
+      expect bo.post("/invitations/{invitation}", "").status() == 404
+    }
+
+    expect stored_rows("games").is_empty()
+  })
+}
+
 test "whatever fails, a deleted account ends up out of every game" with scenarios {
   with_server(() => {
     (ann, bo) = (sign_up("ann"), sign_up("bo"))
