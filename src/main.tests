@@ -375,6 +375,49 @@ test "a captain's unfinished games, and those with nobody else left, go with the
   })
 }
 
+type Parting = leave(Member) | come_back(Member) | delete_account(Member)
+
+// After the steps that are drawn, everyone deletes their account.
+test "a finished game is kept for as long as anyone is in it, whoever goes first" (
+  steps: [Parting; 6],
+) with scenarios {
+  set_time_limit(5m)
+  with_server(() => {
+    clients = Member.all.map(member => sign_up(member.name))
+    path = start_game(clients[0], clients[1..])
+    call_in_turn(clients, path, "bob bob bob")
+    join = "/invitations/{clients[0].get(path).text_at("invitation")}"
+    var accounts: List<Member> = [:ann, :bo, :cy], seated = copy accounts
+    for step in steps[..] + Member.all.map(member => Parting.delete_account(member)) {
+      is_kept = accounts.has(:ann) or not seated.is_empty()
+      match step {
+        :leave(member) if seated.has(member) => {
+          expect clients[Int(member)].delete("{path}/seats/{Int(member) + 1}").status() == 204
+          seated.retain(other => other != member)
+        }
+        :come_back(member) if accounts.has(member) => {
+          expect clients[Int(member)].post(join, "").status() == if is_kept { 200 } else { 404 }
+          if is_kept { seated.push_unique(member) }
+        }
+        :delete_account(member) if accounts.has(member) => {
+          delete_account(clients[Int(member)])
+          accounts.retain(other => other != member)
+          seated.retain(other => other != member)
+        }
+        else => continue
+      }
+
+      expect stored_rows("games").is_empty() == (seated.is_empty() and not accounts.has(:ann))
+      for member in accounts {
+        game = clients[Int(member)].get(path)
+        expect game.status() == if member == :ann or seated.has(member) { 200 } else { 404 }
+        expect game.contains("invitation") == (member == :ann)
+        if game.status() == 200 { expect game.int_at("length") == 36 }
+      }
+    }
+  })
+}
+
 test "whatever fails, a deleted account ends up out of every game" with scenarios {
   with_server(() => {
     (ann, bo) = (sign_up("ann"), sign_up("bo"))

@@ -85,6 +85,18 @@ pub fn State.remove(edit self, id: Str) { @games.remove(id) }
 // Deletes one game that a removed member was captain of, or else takes them out of one of the
 // others. The library calls it as that member, in a change each time, until it returns false.
 pub fn State.remove_member(edit self, edit tx: Tx, _member_id: Str) -> Bool {
+  // Nobody else loses a finished game, or finds it changed.
+  claim every id: Text {
+    every other: Text {
+      if (old self).stored(id) is some(was)
+          and was.status is :home
+          and was.is_open_to(other)
+          and other != tx.user_id {
+        @stored(id) is some(now) and now.is_open_to(other) and now.turns == was.turns
+      }
+    }
+  }
+
   State { games: _ } = self  // A new table won't compile until it's listed here.
   if @games.all_with_key(it => it.captain, tx.user_id).limit(1).keys() is [id] {
     @games.remove(id)
@@ -146,6 +158,14 @@ pub State is saved_state.Stored {
     )
     proved require kept_own_seats
 
+    nothing_lost = tx.members.get(tx.user_id) is not none
+      or games.all_changes(before.games, (_, was, now) => match (was, now) {
+        (some(game), none) => game.status is not :home or not has_other_ringer(game, tx.user_id)
+        else => true
+      })
+
+    tx.guard_rule("a deleted account takes no finished game from another ringer", nothing_lost)
+
     within_quota = games.count_by(it => it.captain, tx.user_id) <= max_games_per_captain
     tx.guard_rule(
       "a captain has at most 200 games",
@@ -192,6 +212,10 @@ spec fn changes_one_game_at_most(before: State, after: State) -> Bool {
         or identical(before.stored(b), after.stored(b))
     }
   }
+}
+
+fn has_other_ringer(game: Game, member: Str) -> Bool {
+  game.seats.any(seat => seat.member != member and not seat.has_left)
 }
 
 fn are_fair_turns(was: Game, now: Game, member: Str) -> Bool {

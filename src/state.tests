@@ -95,6 +95,15 @@ test "a game's method never changes" {
   expect not may_replace("ann", game_of("ann"), other)
 }
 
+// In these tests, nobody has an account.
+test "a deleted account takes no finished game from another ringer" {
+  var finished = played(["bob", "bob", "bob"])
+  expect broken_rule("ann", finished, state => state.remove("g"))
+    == "a deleted account takes no finished game from another ringer"
+  finished.leave("bo")
+  expect is_allowed("ann", finished, state => state.remove("g"))
+}
+
 test "a captain has at most 200 games" {
   expect is_allowed(
     "ann",
