@@ -2,8 +2,6 @@
 
 ## Open questions
 SPEC.md is a brief, so these were decided here. The owner may want them otherwise.
-- **Should deleting an account delete the band's finished games?** It does, if that member was their
-  captain. They could be kept for the other ringers instead.
 - **Should taking a lead back name its row, as a call's `from` does?** It names only the lead's number.
   If that lead has been called afresh, a retry with no `idempotency-key` takes back the new call.
 
@@ -13,11 +11,12 @@ SPEC.md is a brief, so these were decided here. The owner may want them otherwis
 3. A refused call names the repeated row and exactly where it was first rung, and changes nothing.
    A call that repeats nothing is never refused as a repeat.
 4. Nobody calls out of turn, and a turn is only played once.
-5. A call that was accepted is never lost, unless the captain takes it back or deletes the game. Once
-   the bells are home, the composition never changes.
+5. A call that was accepted is never lost, unless the captain takes it back or the game is deleted.
+   Once the bells are home, the composition never changes.
 6. Only a game's captain and its ringers can see it, and only its captain is shown its invitation.
 7. The hint never says `none` when there's a way home, and every way that it gives can be rung to the
    end.
+8. Deleting an account never takes a finished composition from a ringer who is still in that game.
 
 ## Other rules
 - Rows are numbered from 0, which is the opening rounds. Leads, changes, seats and bells count from 1.
@@ -46,7 +45,11 @@ SPEC.md is a brief, so these were decided here. The owner may want them otherwis
 - For a day, a dropped ringer can get an old reply again, by repeating a write with its
   `idempotency-key`. It has nothing new, but a repeated join looks as if it worked.
 - A captain who gives up their seat is still captain.
-- Deleting an account deletes the games that it was captain of, even finished ones. In other games,
-  its name becomes "(departed)" and its seat is emptied. The name changes at once, and the rest follows
-  shortly, a game at a time.
+- A deleted account's name becomes "(departed)" at once. Shortly after, a game at a time, its seats are
+  emptied, and the games that it was captain of are deleted. But one that's home is kept if another
+  ringer has a seat and hasn't left it.
+- A game that's kept has the same rows, points and winners, and its captain is shown as "(departed)".
+  Nobody becomes captain, so nobody is shown its invitation, and deleting it or dropping a ringer gets
+  `not_captain`. The invitation still brings back a ringer who had left. The game is deleted when its
+  last ringer leaves or deletes their account.
 - A composition can be printed before it's finished, and then says "not yet home".

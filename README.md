@@ -91,6 +91,9 @@ Send `Authorization: Bearer TOKEN` with all but the first.
 A lead has at most 128 changes, and a game at most 40,320, with 16 calls and 32 ringers. A member can
 be captain of 200 games.
 
+When a captain deletes their account, their games go with it, except for finished ones that another
+ringer is still in. Those are kept, with no captain, until their last ringer goes.
+
 ### The way home
 
 | `outcome` | What it means | `calls` |
@@ -138,11 +141,15 @@ and sends back those values, is only tested.
 - Once its rows end in rounds, a game's rows and turns never change, though it can be deleted.
 - A save changes one game at most, so none grows with the number of games that a member is in.
 - A lead is only added by the ringer who is next, or taken back by the captain, one at a time.
-- A game's method and captain never change, and only its captain can delete it.
+- A game's method never changes, and nobody else ever becomes its captain. Only its captain can delete
+  it, or its last ringer if it's finished and its captain has gone.
 - Nobody is given a seat by someone else, and only its ringer or the captain empties one.
 
 The first two start from an empty store, so they don't cover data that was edited by hand. The last
 three are also checked on every save.
+
+**Proved of deleting an account:** everyone else who is in a finished game can still see it, with the
+same turns.
 
 **Proved of privacy:**
 - Someone who is neither a game's captain nor a current ringer gets the same reply about it, its way
@@ -157,11 +164,12 @@ and say nothing of timing. It's only tested that a write's refusal, or the order
 give nothing away, and that an invitation stays out of the log. For a day, a write that's repeated with
 the same `idempotency-key` header gets its first reply again, even if its sender has since been dropped.
 
-**Checked as the server runs:** a captain has at most 200 games.
+**Checked as the server runs:** a captain has at most 200 games, and no save for a deleted account
+removes a finished game that another ringer is in.
 
 **Only tested:** reading notation; scoring; which rows are shown for each lead, and the printed sheets;
 that the list has all of your games; that the hint only gives up where it may, and how long it takes; calls that arrive together; that a deleted
-account ends up out of every game; and that an accepted call survives a crash or a power cut. The whole
+account ends up out of every game, and that a game with no captain goes with its last ringer; and that an accepted call survives a crash or a power cut. The whole
 server is also compared with a plain model of a small game. Through the built server, test/run.stet
 rings a game of the greatest length on 16 bells, test/hints.stet asks for the hardest hints, and
 test/leaving.stet deletes the account of a ringer

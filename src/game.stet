@@ -22,7 +22,7 @@ pub data Turn { seat: Size, call: Size }
 // composition's, and is kept here so that a list of games doesn't have to ring them all.
 pub type Game {
   pub readonly title: Title,
-  pub readonly captain: Text,
+  pub readonly captain: Text?,  // A finished game has none once its captain deletes their account.
   pub readonly invitation: Text,
   pub readonly method: Method,
   pub readonly seats: List<Seat> = [],
@@ -150,6 +150,15 @@ pub fn Game.join(edit self, member: Str) {
 pub fn Game.leave(edit self, member: Str) {
   if @seat_of(member) is some(at) { @seats[at].has_left = true }
 }
+
+// Takes out a member whose account is deleted. If they were captain, nobody takes their place.
+pub fn Game.depart(edit self, member: Str) {
+  @leave(member)
+  if @captain == member { @captain = none }
+}
+
+// Nobody can see the game any more.
+pub fn Game.is_deserted(self) -> Bool { @captain is none and @seats.all(seat => seat.has_left) }
 
 // A ringer may empty their own seat, and the captain anyone's. Someone whom the captain drops knows
 // the invitation, so it's replaced.

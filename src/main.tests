@@ -437,6 +437,20 @@ test "whatever fails, a deleted account ends up out of every game" with scenario
   })
 }
 
+test "when a band goes all at once, a finished game stays with whoever is left" with scenarios {
+  with_server(() => {
+    (ann, bo, cy) = (sign_up("ann"), sign_up("bo"), sign_up("cy"))
+    (kept, gone) = (start_game(ann, [bo, cy]), start_game(ann, [bo, cy]))
+    for path in [kept, gone] { call_in_turn([ann, bo, cy], path, "bob bob bob") }
+    tries = [(ann, "/me"), (bo, "/me"), (cy, "{gone}/seats/3")]
+    replies = simulate(only: [], () => tasks.map_index(3, i => tries[i].0.delete(tries[i].1)))
+    expect replies.all(reply => reply.status() == 204)
+
+    wait(1m)
+    expect cy.get(kept).int_at("length") == 36 and stored_rows("games").size == 1
+  })
+}
+
 test "when several calls arrive together, a turn is played once" with scenarios {
   with_server(() => {
     (ann, bo, cy) = (sign_up("ann"), sign_up("bo"), sign_up("cy"))

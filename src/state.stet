@@ -27,8 +27,11 @@ GameIndexes is store.Indexes<Text, Game> {
       @invitation.has(key) == ((old @invitation).has(key) or key == game.invitation)
     }
 
-    @captain.add(game.captain)
-    @member.add(game.captain)
+    if game.captain is some(captain) {
+      @captain.add(captain)
+      @member.add(captain)
+    }
+
     for seat in game.seats {
       if not seat.has_left { @member.add(seat.member) }
     }
@@ -78,12 +81,16 @@ pub fn State.page_of_games<T: Owned>(
 
 pub fn State.add(edit self, id: Str, take game: Game) { @games.insert(id, game) }
 
-pub fn State.save(edit self, id: Str, take game: Game) { @games.put(id, game) }
+// A game isn't kept once nobody can see it.
+pub fn State.save(edit self, id: Str, take game: Game) {
+  if game.is_deserted() { @games.remove(id) } else { @games.put(id, game) }
+}
 
 pub fn State.remove(edit self, id: Str) { @games.remove(id) }
 
-// Deletes one game that a removed member was captain of, or else takes them out of one of the
-// others. The library calls it as that member, in a change each time, until it returns false.
+// Takes a removed member out of one game, starting with those that they were captain of, which are
+// deleted unless they're finished. The library calls it as that member, in a change each time,
+// until it returns false.
 pub fn State.remove_member(edit self, edit tx: Tx, _member_id: Str) -> Bool {
   // Nobody else loses a finished game, or finds it changed.
   claim every id: Text {
@@ -98,13 +105,18 @@ pub fn State.remove_member(edit self, edit tx: Tx, _member_id: Str) -> Bool {
   }
 
   State { games: _ } = self  // A new table won't compile until it's listed here.
-  if @games.all_with_key(it => it.captain, tx.user_id).limit(1).keys() is [id] {
-    @games.remove(id)
-    return true
+  id = @games.all_with_key(it => it.captain, tx.user_id).limit(1).keys().first()
+    else @games.all_with_key(it => it.member, tx.user_id).limit(1).keys().first()
+    else return false
+  var game = @games.get(id) else panic("an index has a game that isn't stored")
+  if game.captain == tx.user_id and game.status is not :home {
+    @remove(id)
+  } else {
+    game.depart(tx.user_id)
+    @save(id, game)
   }
 
-  [id] = @games.all_with_key(it => it.member, tx.user_id).limit(1).keys() else return false
-  @games.update(id, game => game.leave(tx.user_id))
+  true
 }
 
 pub State is saved_state.Stored {
@@ -115,8 +127,10 @@ pub State is saved_state.Stored {
     State { games } = after  // A new table won't compile until it's listed here.
 
     by_captain = games.all_changes(before.games, (_, was, now) => match (was, now) {
-      (none, some(game)) | (some(game), none) => game.captain == tx.user_id
-      else => was?.captain == now?.captain
+      (none, some(game)) => game.captain == tx.user_id
+      (some(earlier), some(later)) => is_fair_captain(earlier, later, tx.user_id)
+      (some(game), none) => may_delete(game, tx.user_id)
+      (none, none) => true
     })
 
     kept_by_captain = tx.keeps_rule("a game belongs to the captain who started it", by_captain)
@@ -212,6 +226,18 @@ spec fn changes_one_game_at_most(before: State, after: State) -> Bool {
         or identical(before.stored(b), after.stored(b))
     }
   }
+}
+
+// Only a captain can give up a game, and only once it's finished. Nobody else ever becomes captain.
+fn is_fair_captain(was: Game, now: Game, member: Str) -> Bool {
+  now.captain == was.captain
+    or (was.captain == member and now.captain is none and was.status is :home)
+}
+
+// A game that has no captain goes with its last ringer.
+fn may_delete(game: Game, member: Str) -> Bool {
+  game.captain == member
+    or (game.captain is none and game.includes(member) and not has_other_ringer(game, member))
 }
 
 fn has_other_ringer(game: Game, member: Str) -> Bool {

@@ -40,6 +40,23 @@ test "a game belongs to the captain who started it" {
   expect not is_allowed("bo", played([]), state => state.save("g", game_of("bo")))
 }
 
+test "only a finished game can lose its captain, and then only its last ringer deletes it" {
+  (unfinished, finished) = (played(["bob"]), played(["bob", "bob", "bob"]))
+  var dropped = copy unfinished, kept = copy finished
+  dropped.depart("ann")
+  kept.depart("ann")
+  expect may_replace("ann", finished, kept) and not may_replace("ann", unfinished, dropped)
+  expect broken_rule("bo", finished, state => state.save("g", kept))
+    == "a game belongs to the captain who started it"
+  expect not may_replace("ann", kept, finished)
+
+  expect is_allowed("bo", kept, state => state.remove("g"))
+  expect not is_allowed(each("ann", "cy"), kept, state => state.remove("g"))
+  kept.join("ann")
+  expect broken_rule("bo", kept, state => state.remove("g"))
+    == "a game belongs to the captain who started it"
+}
+
 test "leads are added one at a time, by the ringer whose turn it is" {
   expect may_replace("bo", played(["bob"]), played(["bob", "plain"]))
   expect not may_replace("ann", played(["bob"]), played(["bob", "plain"]))
@@ -117,7 +134,7 @@ test "a captain has at most 200 games" {
   )
 }
 
-test "a removed member's games are deleted, and nobody else's are" {
+test "a removed member's unfinished games are deleted, and nobody else's are" {
   var state = State {}, tx = saved_state.fake_tx("ann", Moment.epoch())
   for captain in ["ann", "bo"] { state.save(captain, game_of(captain)) }
   expect state.remove_member(edit tx, "ann")

@@ -10,8 +10,10 @@ import ./notation
 import ./scoring { Points }
 import ./standings
 
+const departed = "(departed)"
+
 // Names aren't stored with a game, so one is gone as soon as its account is.
-pub fn name_of(people: Members, member: Str) -> Text { people.get(member)?.name else "(departed)" }
+pub fn name_of(people: Members, member: Str) -> Text { people.get(member)?.name else departed }
 
 fn whose_turn(people: Members, game: Game) -> Text? { name_of(people, try game.next_ringer()) }
 
@@ -65,7 +67,7 @@ pub fn of_game(people: Members, viewer: Str, id: Str, game: Game) -> GameView {
   GameView {
     id,
     title: game.title,
-    captain: name_of(people, game.captain),
+    captain: if game.captain is some(captain) { name_of(people, captain) } else { departed },
     invitation: if viewer == game.captain { some(game.invitation) } else { none },
     bells: game.method.stage,
     notation: notation.write(game.method.pattern),
