@@ -211,6 +211,42 @@ test "the captain gets a stuck band going again by taking a lead back" with scen
   })
 }
 
+test "a take-back that's retried leaves a fresh call alone" with scenarios {
+  with_server(() => {
+    (ann, bo) = (sign_up("ann"), sign_up("bo"))
+    path = start_game(ann, [bo])
+    call_in_turn([ann], path, "plain")
+    expect call(bo, path, "bob").text_at("rung.ends") == "135642"
+    expect ann.delete("{path}/leads/2?ends=135642").status() == 204
+    expect call(bo, path, "single").text_at("rung.ends") == "153642"
+
+    before = ann.get(path).body
+    retry = ann.delete("{path}/leads/2?ends=135642")
+    expect retry.status() == 409 and retry.text_at("error") == "moved_on"
+    expect ann.delete("{path}/leads/1?ends=135642").text_at("error") == "not_last_lead"
+    expect bo.delete("{path}/leads/2?ends=135642").text_at("error") == "not_captain"
+    expect ann.get(path).body == before
+    expect ann.delete("{path}/leads/2?ends=153642").status() == 204
+  })
+}
+
+test "a take-back's row is read as a call's is" with scenarios {
+  with_server(() => {
+    ann = sign_up("ann")
+    maximus = new_game("Maximus", 12, "x1Tx1Tx1Tx1Tx1Tx1T,12")
+    path = "/games/{ann.post("/games", maximus).text_at("id")}"
+    expect call(ann, path, "plain").text_at("rung.ends") == "13527496E8T0"
+    for row in ["", "nonsense", "13527496E8T"] {
+      expect ann.post("{path}/leads", json.object().put("call", "bob").put("from", row).finish())
+          .text_at("error")
+        == "moved_on"
+      expect ann.delete("{path}/leads/1?ends={row}").text_at("error") == "moved_on"
+    }
+
+    expect ann.delete("{path}/leads/1?ends=13527496e8t0").status() == 204
+  })
+}
+
 fn follow_hint(ringer: TestClient, path: Str) {
   hint = ringer.get("{path}/way-home")
   for at in 0..hint.int_at("calls.size") {
@@ -274,7 +310,7 @@ test "a finished game can be deleted by its captain, but not changed" with scena
     (ann, bo) = (sign_up("ann"), sign_up("bo"))
     path = start_game(ann, [bo])
     call_in_turn([ann, bo], path, "bob bob bob")
-    expect ann.delete("{path}/leads/3").text_at("error") == "finished"
+    expect ann.delete("{path}/leads/3{each("", "?ends=135642")}").text_at("error") == "finished"
     expect bo.delete(path).status() == 403
     expect ann.delete(path).status() == 204
     expect bo.get(path).status() == 404
