@@ -237,10 +237,14 @@ spec fn Game.may_play(self, member: Str, call_name: Str, from: Str?) -> Bool {
     and can_follow(@method, so_far, call)
 }
 
-// Takes back the last lead. `number` has to name it, so a repeat can't take the one before too.
-pub fn Game.take_back(edit self, member: Str, number: Int) {
-  claim succeeds
-    == (member == @captain and old @status is not :home and 1 <= number == old @turns.size)
+// Takes back the last lead. `number` has to name it, so a repeat can't take the one before too. If
+// `ends` is given, it has to be that lead's last row, so a repeat can't take a different call.
+pub fn Game.take_back(edit self, member: Str, number: Int, ends: Str? = none) {
+  spec may_take_back =
+    member == old @captain and old @status is not :home and 1 <= number == old @turns.size
+  spec is_as_seen = if ends is some(row) { (old self).rows().last()?.text() == row.upper_ascii() }
+  claim succeeds == (may_take_back and is_as_seen)
+  claim (fails Denial.moved_on) == (may_take_back and not is_as_seen)
   claim if succeeds {
     @turns.size == number - 1 and @turns == (old @turns)[..number - 1]
   }

@@ -518,7 +518,7 @@ type SeatNumber = Int where 1 <= it <= 3
 
 type Step =
   | call(Member, Call)
-  | take_back(Member)
+  | take_back(Member, Call?)  // They may say which call they saw, by the row that it ends on.
   | join(Member)
   | empty_seat(Member, SeatNumber)
   | power_cut
@@ -544,9 +544,11 @@ fn take_step(edit band: Band, clients: [TestClient], path: Str, step: Step) {
   match step {
     :call(member, choice) =>
       check_call(edit band, member, choice, call(clients[Int(member)], path, choice.name))
-    :take_back(member) => {
-      reply = clients[Int(member)].delete("{path}/leads/{band.leads.size}")
-      expect reply.status() == band.take_back(member)
+    :take_back(member, seen) => {
+      ends = if seen is some(call) { band.end_with(call) } else { none }
+      query = if ends is some(row) { "?ends={row}" } else { "" }
+      reply = clients[Int(member)].delete("{path}/leads/{band.leads.size}{query}")
+      expect reply.status() == band.take_back(member, ends)
     }
     :join(member) => {
       invitation = clients[0].get(path).text_at("invitation")

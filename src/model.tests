@@ -63,6 +63,14 @@ pub fn Band.rows(self) -> List<Text> {
 
 pub fn Band.outcome(self, call: Call) -> Outcome { model_ring(@rows(), call.changes()) }
 
+// The row on which the last lead would have ended, if it had had this call.
+pub fn Band.end_with(self, call: Call) -> Text? {
+  var earlier = copy self
+  _ = earlier.leads.pop()
+  :rung(rows) = earlier.outcome(call) else return none
+  rows.last()
+}
+
 pub fn Band.is_home(self) -> Bool { @rows().count(row => row == "1234") == 2 }
 
 pub fn Band.status(self) -> Str {
@@ -94,9 +102,10 @@ pub fn Band.call(edit self, ringer: Member, call: Call) -> Int {
   201
 }
 
-pub fn Band.take_back(edit self, member: Member) -> Int {
+pub fn Band.take_back(edit self, member: Member, ends: Str?) -> Int {
   if not @is_seen_by(member) { return 404 }
   if member != :ann { return 403 }
+  if ends is some(row) and @rows().last() != row { return 409 }
   if @is_home() or @leads.pop() is none { 409 } else { 204 }
 }
 
