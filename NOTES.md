@@ -1,9 +1,7 @@
 # Notes
 
 ## Open questions
-SPEC.md is a brief, so these were decided here. The owner may want them otherwise.
-- **Should taking a lead back name its row, as a call's `from` does?** It names only the lead's number.
-  If that lead has been called afresh, a retry with no `idempotency-key` takes back the new call.
+None.
 
 ## Rules that must always hold
 1. No row appears twice, except for the starting order at the very end.
@@ -17,6 +15,7 @@ SPEC.md is a brief, so these were decided here. The owner may want them otherwis
 7. The hint never says `none` when there's a way home, and every way that it gives can be rung to the
    end.
 8. Deleting an account never takes a finished composition from a ringer who is still in that game.
+9. A take-back that names a row only ever removes a lead that ends on that row.
 
 ## Other rules
 - Rows are numbered from 0, which is the opening rounds. Leads, changes, seats and bells count from 1.
@@ -36,6 +35,8 @@ SPEC.md is a brief, so these were decided here. The owner may want them otherwis
 - Turns go in the order that ringers joined. Anyone with the invitation may join until the bells are
   home. A turn has no time limit, so the captain drops a ringer who has gone quiet.
 - Taking a lead back takes back its points, and the turn goes to whoever follows the lead before it.
+- A take-back's `ends`, like a call's `from`, may be in either letter case, and an empty one matches no
+  row. A take-back's other refusals come before `moved_on`.
 - A ringer who leaves keeps their seat and their points, and can still win, but can't see the game.
   The invitation brings them back to the same seat, even once the game is over. An empty seat still
   counts toward the 32, so once 31 others have joined, nobody new ever can.

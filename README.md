@@ -84,7 +84,7 @@ Send `Authorization: Bearer TOKEN` with all but the first.
 | `GET /games/:id/way-home` | Suggests `calls` that come home, or says that there's no way, as below |
 | `GET /games/:id/composition` | Prints the calling and the rows, with every bell's path |
 | `GET /games/:id/composition/:bell` | Prints the path of one bell, from 1 to 16, and which bell it follows |
-| `DELETE /games/:id/leads/:lead` | The captain takes back the last lead, as when the game is `stuck` |
+| `DELETE /games/:id/leads/:lead` | The captain takes back the last lead, as when the game is `stuck`. Add `?ends=ROW`, the row on which you saw it end, to get 409 `moved_on` if it ends on any other. That makes a retry safe, except that a lead which was called again to the same row can't be told apart |
 | `DELETE /games/:id/seats/:seat` | A ringer leaves, or the captain drops them |
 | `DELETE /games/:id` | The captain deletes the game |
 
@@ -126,6 +126,7 @@ saved games take the store's word for what it keeps.
 - A refusal for a repeat has the first row that would be repeated, and the number, lead and change at
   which it was first rung. Its sentence says the same, and so do a game's `choices`. A call is only
   refused as `too_long` if it repeats no row.
+- A take-back that names a row only removes a lead that ends on that row.
 - A game is `home` just when its rows end in rounds, and `stuck` just when no call can follow.
 - Turns go round in the order of the seats, and pass over only those who have left.
 - The hint never says `none` when there's a way home, however long.

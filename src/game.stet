@@ -218,14 +218,16 @@ pub fn Game.play(edit self, member: Str, call_name: Str, from: Str? = none) -> C
   call = @method.find_call(call_name) else fail Denial.unknown_call
 
   var composition = @composition()
-  if from is some(row) and row.upper_ascii() != composition.touch.last_row().text() {
-    fail Denial.moved_on
-  }
-
+  if from is some(row) and not is_at(composition, row) { fail Denial.moved_on }
   composition.ring(call)
   @turns.push(Turn { seat, call })
   @status = composition.status()
   composition
+}
+
+// A ringer may write a row's letters in either case.
+fn is_at(composition: Composition, row: Str) -> Bool {
+  row.upper_ascii() == composition.touch.last_row().text()
 }
 
 spec fn Game.may_play(self, member: Str, call_name: Str, from: Str?) -> Bool {
@@ -254,6 +256,7 @@ pub fn Game.take_back(edit self, member: Str, number: Int, ends: Str? = none) {
   if member != @captain { fail Denial.not_captain }
   if @status is :home { fail Denial.finished }
   if @turns.is_empty() or number != @turns.size { fail Denial.not_last_lead }
+  if ends is some(row) and not is_at(@composition(), row) { fail Denial.moved_on }
   _ = @turns.pop()
   @status = :ringing  // That lead's call can be rung from here, if no other can.
 }

@@ -87,10 +87,15 @@ fn play(caller: SignedIn<Text>, request: Request, id: Str, choice: Choice) -> Re
   })
 }
 
-fn take_back(caller: SignedIn<Text>, request: Request, id: Str, lead: Int) -> Response {
+// `ends` is the row on which the captain saw the lead end. An empty one matches no row, as an empty
+// `from` does, and doesn't count as left out.
+data Seen { ends: Text? }
+Seen is http.Query { null_is_none = false }
+
+fn take_back(caller: SignedIn<Text>, request: Request, id: Str, lead: Int, seen: Seen) -> Response {
   database.write(request, caller, (state, tx) => {
     var game = state.game(tx.user_id, id)
-    game.take_back(tx.user_id, lead) catch denial { fail denied(denial) }
+    game.take_back(tx.user_id, lead, seen.ends) catch denial { fail denied(denial) }
     state.save(id, game)
     http.empty(204)
   })
