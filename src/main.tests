@@ -86,6 +86,27 @@ test "a method that can't be rung for one lead is refused" with scenarios {
   })
 }
 
+fn try_sign_up(name: Str) -> Reply {
+  anonymous().post("/join", json.object().put("name", name).put("password", "a password").finish())
+}
+
+test "nobody signs up under the name of a deleted account" with scenarios {
+  with_server(() => {
+    refused = try_sign_up(each("(departed)", "(Departed)"))
+    expect refused.status() == 400 and refused.text_at("error") == "bad_name"
+    expect try_sign_up("departed").text_at("name") == "departed"
+  })
+}
+
+test "a title can't be just spaces" with scenarios {
+  with_server(() => {
+    ann = sign_up("ann")
+    refused = ann.post("/games", new_game("   "))
+    expect refused.status() == 400 and refused.text_at("field") == "title"
+    expect ann.post("/games", new_game(" a ")).text_at("title") == " a "
+  })
+}
+
 test "the band sees a game, and nobody else does" with scenarios {
   with_server(() => {
     (ann, bo, cy) = (sign_up("ann"), sign_up("bo"), sign_up("cy"))
