@@ -98,6 +98,44 @@ test "nobody signs up under the name of a deleted account" with scenarios {
   })
 }
 
+test "whatever a deleted account is shown as, nobody takes that name in any letter case" (
+  capitals: [Bool; 8],
+) with scenarios {
+  with_server(() => {
+    (ann, bo) = (sign_up("ann"), sign_up("bo"))
+    path = start_game(ann, [bo])
+    delete_account(bo)
+    var name = ""
+    for at, byte in ann.get(path).text_at("ringers.1.name").bytes {
+      name.push_char(Char(if capitals[at % capitals.size] { byte.upper_ascii() } else { byte }))
+    }
+
+    refused = try_sign_up(name)
+    expect refused.status() == 400 and refused.text_at("error") == "bad_name"
+  })
+}
+
+table Mark         | text: Str {
+  space            | " "
+  no_break_space   | "\u{a0}"
+  wide_space       | "\u{3000}"
+  zero_width_space | "\u{200b}"
+  letter           | "a"
+}
+
+test "a new game's title is accepted, as it is, just when it shows something" (marks: [Mark; 3])
+    with scenarios {
+  with_server(() => {
+    title = marks.map(mark => mark.text).join("")
+    reply = sign_up("ann").post("/games", new_game(title))
+    if marks.has(:letter) {
+      expect reply.status() == 201 and reply.text_at("title") == title
+    } else {
+      expect reply.status() == 400 and reply.text_at("field") == "title"
+    }
+  })
+}
+
 test "a title can't be just spaces" with scenarios {
   with_server(() => {
     ann = sign_up("ann")
