@@ -27,7 +27,9 @@ None.
 - A method is refused if its first lead repeats a row whatever is called, or if one of its changes
   moves no bell. It doesn't have to have a way home.
 - A call's name is 1 to 20 lower-case letters, digits or hyphens, and a title is one line of up to 80
-  characters.
+  characters. A new game's title can't be blank, which counts Unicode's spaces of every width.
+- Signing up as "(departed)", in any letter case, gets 400 `bad_name`. Members and games that already
+  have that name or a blank title go on working.
 - A space in notation separates changes as a dot does, so `12 34` is two changes and not `1234`.
 - Backward rounds scores as one run. The closing rounds scores only as a homecoming.
 - A call that would take a game past 40,320 changes is refused as `too_long`, unless it would repeat

@@ -168,7 +168,7 @@ the same `idempotency-key` header gets its first reply again, even if its sender
 **Checked as the server runs:** a captain has at most 200 games, and no save for a deleted account
 removes a finished game that another ringer is in.
 
-**Only tested:** reading notation; scoring; which rows are shown for each lead, and the printed sheets;
+**Only tested:** reading notation; which names and titles are refused; scoring; which rows are shown for each lead, and the printed sheets;
 that the list has all of your games; that the hint only gives up where it may, and how long it takes; calls that arrive together; that a deleted
 account ends up out of every game, and that a game with no captain goes with its last ringer; and that an accepted call survives a crash or a power cut. The whole
 server is also compared with a plain model of a small game. Through the built server, test/run.stet

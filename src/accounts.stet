@@ -1,9 +1,12 @@
 // Signing up, logging in and leaving.
+import error
+import unicode
 import server/account
 import server/http { Anyone, NoLimit, Request, Response, SignedIn }
 import server/members
 import server/verbs { Verbs }
 import ./state { database, State }
+import ./views
 
 pub fn add_routes(edit router: http.Router<Text>) {
   router.write("POST /logout", log_out)
@@ -22,6 +25,10 @@ pub fn add_routes(edit router: http.Router<Text>) {
 
 // server/members limits these two itself.
 fn join(_: Anyone<NoLimit>, request: Request) -> Response {
+  if unicode.equals_no_case(members.login_in(request, "name").name, views.departed) {
+    fail error.bad_request("That name is kept for deleted accounts.", code: "bad_name")
+  }
+
   members.sign_up_by_name(request, database)
 }
 

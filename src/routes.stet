@@ -27,7 +27,10 @@ pub fn add_routes(edit router: http.Router<Text>) {
   router.read("GET /games/:id/composition/:bell", print_bell)
 }
 
-data NewGame is Json { title: Title, bells: Stage, notation: Text, calls: List<WrittenCall> }
+// A Title itself may be blank, since games that are already saved may have one.
+type NewTitle = Title where not it.is_blank(), "must not be blank"
+
+data NewGame is Json { title: NewTitle, bells: Stage, notation: Text, calls: List<WrittenCall> }
 
 fn create(caller: SignedIn<Text>, request: Request, new: NewGame) -> Response {
   method = Method(new.bells, new.notation, new.calls)

@@ -10,7 +10,8 @@ import ./notation
 import ./scoring { Points }
 import ./standings
 
-const departed = "(departed)"
+// What a deleted account is shown as. Nobody can sign up with this name.
+pub const departed = "(departed)"
 
 // Names aren't stored with a game, so one is gone as soon as its account is.
 pub fn name_of(people: Members, member: Str) -> Text { people.get(member)?.name else departed }
