@@ -60,7 +60,6 @@ fn Search.new(composition: Composition) -> Search {
   method = composition.method
   var fork = method.pattern.size
   for at, call in method.calls {
-    invariant 0 <= fork <= method.pattern.size
     invariant every other in 0..at {
       fork + method.calls[other].changes.size <= method.pattern.size
     }
@@ -109,9 +108,7 @@ fn Search.explore(edit self, leads_left: Size) -> List<Size>? {
 
   fork = @trail.rows.size
   for call in 0..@endings.size {
-    invariant identical(@stem, old @stem) and identical(@endings, old @endings)
     invariant @trail.rows.keys() == extended(start, @stem)
-    invariant if old @can_go_further { @can_go_further }
     invariant @can_go_further or every calls: List<Size> {
       if calls.size > 0 and calls[0] < call { not gets_home(@stem, @endings, start, calls) }
     }

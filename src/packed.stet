@@ -31,13 +31,7 @@ pub fn of_row(row: Row) -> PackedRow {
   claim result.stands_for(row)
 
   var bits: u64 = 0
-  for place, bell in row.bells {
-    invariant every other in 0..16 {
-      at_place(bits, other) == if other < place { row.bells[other] } else { 0 }
-    }
-
-    bits = with_place(bits, place, bell)
-  }
+  for place, bell in row.bells { bits = with_place(bits, place, bell) }
 
   PackedRow { bits }
 }
@@ -106,12 +100,5 @@ pub proof fn stands_for_one_row(packed: PackedRow, a: Row, b: Row) {
 
 pub proof fn is_packed_one_way(a: PackedRow, b: PackedRow, row: Row) {
   require a.stands_for(row) and b.stands_for(row)
-  claim a == b
-
-  same_places(a.bits, b.bits)
-}
-
-proof fn same_places(a: u64, b: u64) {
-  require every place in 0..16 { at_place(a, place) == at_place(b, place) }
   claim a == b
 }

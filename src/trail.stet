@@ -54,12 +54,7 @@ pub fn Trail.truncate(edit self, size: Size) {
   require 1 <= size <= @rows.size
   claim @rows.keys() == (old @rows).keys()[..size]
 
-  while @rows.size > size {
-    invariant size <= @rows.size <= old @rows.size
-      and @rows.keys() == (old @rows).keys()[..@rows.size]
-
-    @rows.swap_remove(@rows.key_at(@rows.size - 1))
-  }
+  while @rows.size > size { @rows.swap_remove(@rows.key_at(@rows.size - 1)) }
 }
 
 // The rest of this file shows that a trail refuses nothing that the game would accept.
@@ -91,7 +86,6 @@ pub proof fn in_two_parts(trail: [PackedRow], first: [PackedChange], second: [Pa
   }
 
   if first.size > 0 {
-    prove (first + second)[1..] == first[1..] + second
     in_two_parts(trail + [trail[trail.size - 1].after(first[0])], first[1..], second)
   }
 }
@@ -121,17 +115,13 @@ pub proof fn keeps_up(trail: [PackedRow], steps: [PackedChange], so_far: [Row], 
     (last, row) = (so_far[so_far.size - 1], so_far[so_far.size - 1].after(changes[0]))
     next = trail[trail.size - 1].after(steps[0])
     packed.changes_agree(trail[trail.size - 1], steps[0], last, changes[0])
-    prove all[so_far.size] == row
     if is_rounds(row) {
-      prove row == so_far[0]
       packed.is_packed_one_way(next, trail[0], row)
     } else {
       prove every at in 0..trail.size { trail[at] != next } by {
-        prove all[at] == so_far[at]
         if trail[at] == next { packed.stands_for_one_row(next, so_far[at], row) }
       }
 
-      prove all == (so_far + [row]) + rows_from(row, changes[1..])
       keeps_up(trail + [next], steps[1..], so_far + [row], changes[1..])
     }
   }

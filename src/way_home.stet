@@ -59,7 +59,6 @@ fn comes_home(composition: Composition, calls: [Size]) -> Bool {
 
   var finished = copy composition
   for at, call in calls {
-    invariant identical(finished.method, composition.method)
     invariant is_way_home(composition.method, composition.touch.rows, calls)
       == is_way_home(composition.method, finished.touch.rows, calls[at..])
 
