@@ -84,12 +84,15 @@ Send `Authorization: Bearer TOKEN` with all but the first.
 | `GET /games/:id/way-home` | Suggests `calls` that come home, or says that there's no way, as below |
 | `GET /games/:id/composition` | Prints the calling and the rows, with every bell's path |
 | `GET /games/:id/composition/:bell` | Prints the path of one bell, from 1 to 16, and which bell it follows |
-| `DELETE /games/:id/leads/:lead` | The captain takes back the last lead, as when the game is `stuck`. Add `?ends=ROW`, the row on which you saw it end, to get 409 `moved_on` if it ends on any other. That makes a retry safe, except that a lead which was called again to the same row can't be told apart |
+| `DELETE /games/:id/leads/:lead` | The captain takes back the last lead, as when the game is `stuck`. Add `?ends=ROW`, the row on which you saw it end, to get 409 `moved_on` if it ends on any other |
 | `DELETE /games/:id/seats/:seat` | A ringer leaves, or the captain drops them |
 | `DELETE /games/:id` | The captain deletes the game |
 
 A lead has at most 128 changes, and a game at most 40,320, with 16 calls and 32 ringers. A member can
 be captain of 200 games.
+
+With `ends`, a take-back that's retried won't remove a fresh call. But a lead that was called again to
+the same row can't be told apart, and is taken back.
 
 When a captain deletes their account, their games go with it, except for finished ones that another
 ringer is still in. Those are kept, with no captain, until their last ringer goes.
@@ -134,8 +137,8 @@ saved games take the store's word for what it keeps.
   it through to be sure, so that's checked on every call.
 - A row's text has each bell's symbol in order, so no two rows look alike.
 
-These stop at the values that a reply is made from. That the route passes on the caller's own call,
-and sends back those values, is only tested.
+These stop at the values that a reply is made from. That the route passes on the caller's own call or
+row, and sends back those values, is only tested.
 
 **Proved of every route and job that saves:**
 - A saved game's turns can be rung again without a panic, and its `status` agrees with them.
@@ -168,10 +171,10 @@ the same `idempotency-key` header gets its first reply again, even if its sender
 **Checked as the server runs:** a captain has at most 200 games, and no save for a deleted account
 removes a finished game that another ringer is in.
 
-**Only tested:** reading notation; which names and titles are refused; scoring; which rows are shown for each lead, and the printed sheets;
-that the list has all of your games; that the hint only gives up where it may, and how long it takes; calls that arrive together; that a deleted
-account ends up out of every game, and that a game with no captain goes with its last ringer; and that an accepted call survives a crash or a power cut. The whole
-server is also compared with a plain model of a small game. Through the built server, test/run.stet
-rings a game of the greatest length on 16 bells, test/hints.stet asks for the hardest hints, and
-test/leaving.stet deletes the account of a ringer
-who is in 2,000 games.
+**Only tested:** reading notation; which names and titles are refused; scoring; which rows are shown
+for each lead, and the printed sheets; that the list has all of your games; that the hint only gives up
+where it may, and how long it takes; calls that arrive together; that a deleted account ends up out of
+every game; that a game with no captain goes with its last ringer; and that an accepted call survives a
+crash or a power cut. The whole server is also compared with a plain model of a small game. Through the
+built server, test/run.stet rings a game of the greatest length on 16 bells, test/hints.stet asks for
+the hardest hints, and test/leaving.stet deletes the account of a ringer who is in 2,000 games.
