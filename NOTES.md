@@ -12,10 +12,11 @@ None.
 5. A call that was accepted is never lost, unless the captain takes it back or the game is deleted.
    Once the bells are home, the composition never changes.
 6. Only a game's captain and its ringers can see it, and only its captain is shown its invitation.
-7. The hint never says `none` when there's a way home, and every way that it gives can be rung to the
-   end.
+7. The hint never says `none` when there's a way home of the kind that was asked for. Every way that
+   it gives can be rung to the end, and ends within the target.
 8. Deleting an account never takes a finished composition from a ringer who is still in that game.
 9. A take-back that names a row only ever removes a lead that ends on that row.
+10. A game is never longer than its target's `max`, and never comes home before its `min`.
 
 ## Other rules
 - Rows are numbered from 0, which is the opening rounds. Leads, changes, seats and bells count from 1.
@@ -32,8 +33,14 @@ None.
   have that name or a blank title go on working.
 - A space in notation separates changes as a dot does, so `12 34` is two changes and not `1234`.
 - Backward rounds scores as one run. The closing rounds scores only as a homecoming.
-- A call that would take a game past 40,320 changes is refused as `too_long`, unless it would repeat
-  a row. Then it's refused for the repeat.
+- A call that would take a game past its `max`, which is 40,320 changes if it has no target, is refused
+  as `too_long`. One that would bring rounds before its `min` is refused as `too_short`. But one that
+  would repeat a row is refused for the repeat, even if that row is past `max`.
+- A target is set when the game starts, and never changes. A `target` of null is no target, and `{}`
+  is one of 1 to 40,320 changes. If the first lead repeats a row whatever is called, the 400 names
+  `notation` and not `target`.
+- A call that reaches `max` exactly without bringing rounds is accepted, and the game is then stuck.
+- `way-home?call=` with an unknown or empty name gets 400 `unknown_call`, even once the bells are home.
 - Turns go in the order that ringers joined. Anyone with the invitation may join until the bells are
   home. A turn has no time limit, so the captain drops a ringer who has gone quiet.
 - Taking a lead back takes back its points, and the turn goes to whoever follows the lead before it.
