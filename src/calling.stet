@@ -3,6 +3,7 @@
 import ./composition { Status }
 import ./method { Method }
 import ./rows { Row, is_rounds }
+import ./target { Target }
 import ./touch { is_true, rows_from }
 
 // The opening rounds, and then a lead for each call.
@@ -22,31 +23,38 @@ pub spec fn with_lead(method: Method, so_far: [Row], call: Int) -> [Row] {
 pub spec fn ends_in_rounds(all: [Row]) -> Bool { all.size > 1 and is_rounds(all[all.size - 1]) }
 
 // The opening rounds isn't a change.
-pub spec fn is_over_limit(all: [Row]) -> Bool { all.size - 1 > 40_320 }
+pub spec fn is_over_limit(target: Target, all: [Row]) -> Bool { all.size - 1 > target.max }
 
-pub spec fn can_follow(method: Method, so_far: [Row], call: Int) -> Bool {
+pub spec fn is_home_early(target: Target, all: [Row]) -> Bool {
+  ends_in_rounds(all) and all.size - 1 < target.min
+}
+
+pub spec fn can_follow(method: Method, target: Target, so_far: [Row], call: Int) -> Bool {
   all = with_lead(method, so_far, call)
   0 <= call < method.calls.size
     and not ends_in_rounds(so_far)
     and is_true(all)
-    and not is_over_limit(all)
+    and not is_over_limit(target, all)
+    and not is_home_early(target, all)
 }
 
 // Each call can follow the ones before it.
-pub spec fn can_be_rung(method: Method, calls: [Size]) -> Bool {
-  every at, call in calls { can_follow(method, rows_for(method, calls[..at]), call) }
+pub spec fn can_be_rung(method: Method, target: Target, calls: [Size]) -> Bool {
+  every at, call in calls {
+    can_follow(method, target, rows_for(method, calls[..at]), call)
+  }
 }
 
 // These calls can be rung one after another from `so_far`, and then the bells are home.
-pub spec fn is_way_home(method: Method, so_far: [Row], calls: [Size]) -> Bool {
+pub spec fn is_way_home(method: Method, target: Target, so_far: [Row], calls: [Size]) -> Bool {
   call = calls.first() else return ends_in_rounds(so_far)
-  can_follow(method, so_far, call)
-    and is_way_home(method, with_lead(method, so_far, call), calls[1..])
+  can_follow(method, target, so_far, call)
+    and is_way_home(method, target, with_lead(method, so_far, call), calls[1..])
 }
 
-pub spec fn status_after(method: Method, so_far: [Row]) -> Status {
+pub spec fn status_after(method: Method, target: Target, so_far: [Row]) -> Status {
   if ends_in_rounds(so_far) { return :home }
-  if any call in 0..method.calls.size { can_follow(method, so_far, call) } {
+  if any call in 0..method.calls.size { can_follow(method, target, so_far, call) } {
     :ringing
   } else {
     :stuck

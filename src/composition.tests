@@ -1,5 +1,8 @@
 import random
-import ./examples { called, grandsire_doubles, plain_bob_minor, with_bob_and_single }
+import ./examples {
+  called, grandsire_doubles, plain_bob_doubles, plain_bob_minor, with_bob_and_single,
+  yorkshire_major,
+}
 import ./method { Position, WrittenCall }
 import ./model { model_ring }
 
@@ -46,6 +49,33 @@ test "at the limit, a call that repeats a row still names it, and only a true on
   expect longest.ring(5) fails :repeat(Repeat { first: 40_445, again: 40_447, .. })
   expect longest.ring(0) fails :too_long
   expect longest.status() == :stuck
+}
+
+test "rounds is refused before the target's min, and accepted at it" {
+  var touch = called(plain_bob_doubles(), "ppp", Target { min: 41 })
+  expect touch.ring(0) fails :too_short(40)
+  expect touch.length() == 30 and touch.status() == :ringing
+  expect called(plain_bob_doubles(), "pppp", Target { min: 40 }).status() == :home
+}
+
+test "a call is refused past the target's max, though a repeat comes first" {
+  touch = called(plain_bob_minor(), "pbb", Target { max: each(36, 40, 47) })
+  expect touch.refusal(each(0, 2)) == :too_long
+  expect touch.refusal(1) is some(:repeat(Repeat { first: 12, again: 48, .. }))
+  expect touch.status() == :stuck
+  expect called(plain_bob_minor(), "pbb", Target { max: 48 }).refusal(0) is none
+}
+
+test "only the changes up to rounds count toward the target" {
+  calls = "ppppppbppppppbpppppbppppppbppppspbsppps"
+  var exact = called(yorkshire_major(), calls, Target { min: 1250, max: 1250 })
+  expect exact.touch.last_row().text() == "12537486" and exact.length() == 1248
+  exact.ring(0)
+  expect exact.status() == :home and exact.length() == 1250
+
+  short = called(yorkshire_major(), calls, Target { min: 1251, max: 1350 })
+  expect short.status() == :stuck and short.refusal(each(0..3)) == :too_short(1250)
+  expect called(yorkshire_major(), calls, Target { max: 1249 }).refusal(0) == :too_long
 }
 
 const changes_on_five: List<Text> = ["1", "3", "5", "123", "125", "145", "345"]

@@ -4,6 +4,7 @@ import ./calling { can_be_rung, can_follow, rows_for, status_after, with_lead }
 import ./composition { Composition, Refusal, Status, is_reason }
 import ./method { Method }
 import ./rows { Row }
+import ./target { Target }
 
 const max_seats = 32
 
@@ -44,8 +45,8 @@ pub spec fn Game.rows(self) -> [Row] { rows_for(@method, @calls()) }
 // The turns can be rung, and `status` says where they end. Each was played from one of the seats,
 // and nobody has two of those.
 pub spec fn Game.is_sound(self) -> Bool {
-  can_be_rung(@method, @calls())
-    and @status == status_after(@method, @rows())
+  can_be_rung(@method, Target {}, @calls())
+    and @status == status_after(@method, Target {}, @rows())
     and (every turn in @turns { turn.seat < @seats.size })
     and every later in 0..@seats.size {
       every earlier in 0..later { @seats[earlier].member != @seats[later].member }
@@ -206,7 +207,7 @@ pub fn Game.play(edit self, member: Str, call_name: Str, from: Str? = none) -> C
   claim if fails { identical(self, old self) }
   claim if fails Refusal(refusal) {
     @method.find_call(call_name) is some(call)
-      and is_reason(refusal, with_lead(@method, @rows(), call))
+      and is_reason(refusal, Target {}, with_lead(@method, @rows(), call))
   }
 
   // The ringer who is next may make any call that can follow.
@@ -236,7 +237,7 @@ spec fn Game.may_play(self, member: Str, call_name: Str, from: Str?) -> Bool {
     and @seats[seat].member == member
     and (from is none or from == so_far[so_far.size - 1].text())
     and @method.find_call(call_name) is some(call)
-    and can_follow(@method, so_far, call)
+    and can_follow(@method, Target {}, so_far, call)
 }
 
 // Takes back the last lead. `number` has to name it, so a repeat can't take the one before too. If

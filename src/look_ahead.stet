@@ -5,6 +5,7 @@ import ./composition { Composition }
 import ./method { Method }
 import ./packed { PackedChange, PackedRow, changes_stand_for }
 import ./rows { Row }
+import ./target { Target }
 import ./trail { Trail, extended, is_under_way, progress, stand_for }
 import ./way_home { Hint }
 
@@ -23,18 +24,18 @@ pub fn search(composition: Composition) -> Hint {
   require not composition.touch.is_home()
   claim if result is :no_way {
     every calls: List<Size> {
-      not is_way_home(composition.method, composition.touch.rows, calls)
+      not is_way_home(composition.method, composition.target, composition.touch.rows, calls)
     }
   }
 
-  method = composition.method
+  (method, target) = (composition.method, composition.target)
   var search = Search(composition)
   prove every calls: List<Size> {
-    if is_way_home(method, composition.touch.rows, calls) {
-      gets_home(search.stem, search.endings, search.trail.rows.keys(), calls)
+    if is_way_home(method, target, composition.touch.rows, calls) {
+      gets_home(search.target, search.stem, search.endings, search.trail.rows.keys(), calls)
     }
   } by {
-    if is_way_home(method, composition.touch.rows, calls) {
+    if is_way_home(method, target, composition.touch.rows, calls) {
       misses_no_way(search, search.trail.rows.keys(), method, composition.touch.rows, calls)
     }
   }
@@ -46,6 +47,7 @@ pub fn search(composition: Composition) -> Hint {
 // Every lead begins with `stem`, so that's rung once for all the calls. Each call then has an
 // ending.
 type Search {
+  target: Target,
   stem: List<PackedChange>,
   endings: List<List<PackedChange>>,
   trail: Trail,
@@ -54,7 +56,7 @@ type Search {
 
 fn Search.new(composition: Composition) -> Search {
   require not composition.touch.is_home()
-  claim result.is_for(composition.method)
+  claim result.is_for(composition.method) and result.target == composition.target
   claim stand_for(result.trail.rows.keys(), composition.touch.rows)
 
   method = composition.method
@@ -68,6 +70,7 @@ fn Search.new(composition: Composition) -> Search {
   }
 
   Search {
+    target: composition.target,
     stem: packed.of_changes(method.pattern[..fork]),
     endings: List.filled_by(
       method.calls.size,
@@ -81,26 +84,26 @@ fn Search.new(composition: Composition) -> Search {
 // caller to take off.
 fn Search.explore(edit self, leads_left: Size) -> List<Size>? {
   spec start = (old @trail).rows.keys()
-  claim identical(@stem, old @stem) and identical(@endings, old @endings)
+  claim identical(@stem, old @stem) and identical(@endings, old @endings) and @target == old @target
   claim @trail.rows.size >= start.size and @trail.rows.keys()[..start.size] == start
   claim if old @can_go_further { @can_go_further }
   claim terminates
   claim if result is none and not @can_go_further {
-    every calls: List<Size> { not gets_home(@stem, @endings, start, calls) }
+    every calls: List<Size> { not gets_home(@target, @stem, @endings, start, calls) }
   }
 
   prove every ending in @endings {
     extended(start, @stem + ending) == extended(extended(start, @stem), ending)
-      and progress(start, @stem + ending) == match progress(start, @stem) {
-        :rung => progress(extended(start, @stem), ending)
+      and progress(@target, start, @stem + ending) == match progress(@target, start, @stem) {
+        :rung => progress(@target, extended(start, @stem), ending)
         ended => ended
       }
   } by {
-    trail.in_two_parts(start, @stem, ending)
+    trail.in_two_parts(@target, start, @stem, ending)
   }
 
   if leads_left == 0 and @can_go_further { return none }
-  match @trail.ring(@stem) {
+  match @trail.ring(@target, @stem) {
     :refused => return none
     :home => return [0]
     :rung => {}
@@ -110,10 +113,12 @@ fn Search.explore(edit self, leads_left: Size) -> List<Size>? {
   for call in 0..@endings.size {
     invariant @trail.rows.keys() == extended(start, @stem)
     invariant @can_go_further or every calls: List<Size> {
-      if calls.size > 0 and calls[0] < call { not gets_home(@stem, @endings, start, calls) }
+      if calls.size > 0 and calls[0] < call {
+        not gets_home(@target, @stem, @endings, start, calls)
+      }
     }
 
-    match @trail.ring(@endings[call]) {
+    match @trail.ring(@target, @endings[call]) {
       :refused => {}
       :home => return [call]
       :rung if leads_left == 0 => @can_go_further = true
@@ -129,6 +134,7 @@ fn Search.explore(edit self, leads_left: Size) -> List<Size>? {
 
 // These calls bring a trail home, or the first few of them do.
 spec fn gets_home(
+  target: Target,
   stem: [PackedChange],
   endings: [List<PackedChange>],
   rows: [PackedRow],
@@ -136,10 +142,10 @@ spec fn gets_home(
 ) -> Bool {
   if calls.size == 0 or calls[0] >= endings.size { return false }
   lead = stem + endings[calls[0]]
-  match progress(rows, lead) {
+  match progress(target, rows, lead) {
     :refused => false
     :home => true
-    :rung => gets_home(stem, endings, extended(rows, lead), calls[1..])
+    :rung => gets_home(target, stem, endings, extended(rows, lead), calls[1..])
   }
 }
 
@@ -157,12 +163,12 @@ proof fn misses_no_way(
   calls: [Size],
 ) {
   require search.is_for(method) and stand_for(rows, so_far) and is_under_way(so_far)
-  require so_far[0].bells.size == method.stage and is_way_home(method, so_far, calls)
-  claim gets_home(search.stem, search.endings, rows, calls)
+  require so_far[0].bells.size == method.stage and is_way_home(method, search.target, so_far, calls)
+  claim gets_home(search.target, search.stem, search.endings, rows, calls)
 
   lead = search.stem + search.endings[calls[0]]
-  trail.keeps_up(rows, lead, so_far, method.lead(calls[0]))
-  if progress(rows, lead) is :rung {
+  trail.keeps_up(search.target, rows, lead, so_far, method.lead(calls[0]))
+  if progress(search.target, rows, lead) is :rung {
     misses_no_way(
       search,
       extended(rows, lead),

@@ -5,12 +5,13 @@ import json { Json }
 import server/http { Created, Reply, Request, Response, SignedIn }
 import server/verbs { Verbs }
 import ./bad_input { bad_field }
-import ./composition { Refusal, max_length }
+import ./composition { Refusal }
 import ./game { Denial, Game, Title }
 import ./method { Method, WrittenCall }
 import ./replies { GameList, WayHome }
 import ./rows { Stage }
 import ./state { database }
+import ./target { Target, max_length }
 import ./views { GameView }
 
 pub fn add_routes(edit router: http.Router<Text>) {
@@ -80,6 +81,8 @@ fn play(caller: SignedIn<Text>, request: Request, id: Str, choice: Choice) -> Re
         Denial(denial) => fail denied(denial)
         Refusal(:repeat(repeat)) =>
           return http.json(409, json.encode(views.of_repeat(game.method, repeat)))
+        Refusal(:too_short(length)) =>
+          return http.json(409, json.encode(views.of_too_short(Target {}, length)))
         Refusal(:too_long) =>
           fail error.conflict("A game has at most {max_length} changes.", code: "too_long")
       }

@@ -1,8 +1,8 @@
 // The rows that a search has rung so far, which it can add to and take back quickly.
-import ./calling { ends_in_rounds, is_over_limit }
-import ./composition { max_length }
+import ./calling { ends_in_rounds, is_home_early, is_over_limit }
 import ./packed { PackedChange, PackedRow, changes_stand_for }
 import ./rows { Change, Row, is_rounds }
+import ./target { Target }
 import ./touch { Touch, is_true, rows_from }
 
 // `rows` has the game's rows and then the search's, in the order that they're rung.
@@ -27,9 +27,10 @@ pub fn Trail.new(touch: Touch) -> Trail {
   Trail { rows: Set.of(all) }
 }
 
-// Adds a row for each change, until one is rounds, is a repeat or is past the game's limit.
-pub fn Trail.ring(edit self, changes: [PackedChange]) -> Progress {
-  claim result == progress((old @rows).keys(), changes)
+// Adds a row for each change, until one is rounds, is a repeat or is past the target. Rounds is
+// refused if it comes too soon.
+pub fn Trail.ring(edit self, target: Target, changes: [PackedChange]) -> Progress {
+  claim result == progress(target, (old @rows).keys(), changes)
   claim if result is :rung { @rows.keys() == extended((old @rows).keys(), changes) }
   claim @rows.size >= old @rows.size and @rows.keys()[..old @rows.size] == (old @rows).keys()
 
@@ -38,12 +39,16 @@ pub fn Trail.ring(edit self, changes: [PackedChange]) -> Progress {
   for at, change in changes {
     invariant @rows.size >= old @rows.size and @rows.keys()[..old @rows.size] == (old @rows).keys()
     invariant row == @rows.keys()[@rows.size - 1]
-    invariant progress(@rows.keys(), changes[at..]) == progress((old @rows).keys(), changes)
+    invariant progress(target, @rows.keys(), changes[at..])
+      == progress(target, (old @rows).keys(), changes)
     invariant extended(@rows.keys(), changes[at..]) == extended((old @rows).keys(), changes)
 
-    if @rows.size > max_length { return :refused }
+    if @rows.size > target.max { return :refused }
     row = row.after(change)
-    if row == rounds { return :home }
+    if row == rounds {
+      return if @rows.size < target.min { :refused } else { :home }
+    }
+
     if not @rows.add(row) { return :refused }
   }
 
@@ -68,25 +73,33 @@ pub spec fn extended(trail: [PackedRow], steps: [PackedChange]) -> [PackedRow] {
   extended(trail + [trail[trail.size - 1].after(steps[0])], steps[1..])
 }
 
-pub spec fn progress(trail: [PackedRow], steps: [PackedChange]) -> Progress {
+pub spec fn progress(target: Target, trail: [PackedRow], steps: [PackedChange]) -> Progress {
   if trail.size == 0 or steps.size == 0 { return :rung }
   row = trail[trail.size - 1].after(steps[0])
-  if trail.size > 40_320 { return :refused }
-  if row == trail[0] { return :home }
-  if trail.has(row) { :refused } else { progress(trail + [row], steps[1..]) }
+  if trail.size > target.max { return :refused }
+  if row == trail[0] {
+    return if trail.size < target.min { :refused } else { :home }
+  }
+
+  if trail.has(row) { :refused } else { progress(target, trail + [row], steps[1..]) }
 }
 
 // A lead can be rung in two parts.
-pub proof fn in_two_parts(trail: [PackedRow], first: [PackedChange], second: [PackedChange]) {
+pub proof fn in_two_parts(
+  target: Target,
+  trail: [PackedRow],
+  first: [PackedChange],
+  second: [PackedChange],
+) {
   require trail.size >= 1
   claim extended(trail, first + second) == extended(extended(trail, first), second)
-  claim progress(trail, first + second) == match progress(trail, first) {
-    :rung => progress(extended(trail, first), second)
+  claim progress(target, trail, first + second) == match progress(target, trail, first) {
+    :rung => progress(target, extended(trail, first), second)
     ended => ended
   }
 
   if first.size > 0 {
-    in_two_parts(trail + [trail[trail.size - 1].after(first[0])], first[1..], second)
+    in_two_parts(target, trail + [trail[trail.size - 1].after(first[0])], first[1..], second)
   }
 }
 
@@ -98,16 +111,22 @@ pub spec fn is_under_way(so_far: [Row]) -> Bool {
 }
 
 // If the game accepts these changes, the trail comes home or else keeps up with it.
-pub proof fn keeps_up(trail: [PackedRow], steps: [PackedChange], so_far: [Row], changes: [Change]) {
+pub proof fn keeps_up(
+  target: Target,
+  trail: [PackedRow],
+  steps: [PackedChange],
+  so_far: [Row],
+  changes: [Change],
+) {
   require stand_for(trail, so_far) and changes_stand_for(steps, changes) and is_under_way(so_far)
   require every change in changes { change.sources.size == so_far[0].bells.size }
 
   spec all = so_far + rows_from(so_far[so_far.size - 1], changes)
 
-  require is_true(all) and not is_over_limit(all)
+  require is_true(all) and not is_over_limit(target, all) and not is_home_early(target, all)
 
-  claim progress(trail, steps) is not :refused
-  claim if progress(trail, steps) is :rung {
+  claim progress(target, trail, steps) is not :refused
+  claim if progress(target, trail, steps) is :rung {
     stand_for(extended(trail, steps), all) and is_under_way(all)
   }
 
@@ -122,7 +141,7 @@ pub proof fn keeps_up(trail: [PackedRow], steps: [PackedChange], so_far: [Row], 
         if trail[at] == next { packed.stands_for_one_row(next, so_far[at], row) }
       }
 
-      keeps_up(trail + [next], steps[1..], so_far + [row], changes[1..])
+      keeps_up(target, trail + [next], steps[1..], so_far + [row], changes[1..])
     }
   }
 }

@@ -2,13 +2,14 @@
 import json { Json }
 import server/members { Members }
 import ./calling { can_follow, ends_in_rounds, with_lead }
-import ./composition { Composition, Refusal, Status, is_reason, max_length }
+import ./composition { Composition, Refusal, Status, is_reason }
 import ./touch { Repeat }
 import ./game { Game }
 import ./method { Method, WrittenCall }
 import ./notation
 import ./scoring { Points }
 import ./standings
+import ./target { Target }
 
 // What a deleted account is shown as. Nobody can sign up with this name.
 pub const departed = "(departed)"
@@ -98,7 +99,10 @@ fn of_choice(composition: Composition, call: Size) -> ChoiceView {
 
   name = composition.method.calls[call].name
   if composition.refusal(call) is some(refusal) {
-    return ChoiceView { call: name, refusal: explain(composition.method, refusal) }
+    return ChoiceView {
+      call: name,
+      refusal: explain(composition.method, composition.target, refusal),
+    }
   }
 
   rows = composition.touch.expand(composition.method.lead(call))
@@ -108,21 +112,23 @@ fn of_choice(composition: Composition, call: Size) -> ChoiceView {
 
 // A call that can follow shows the row that it ends on. Any other has the true reason why it can't.
 spec fn is_fair_choice(choice: ChoiceView, composition: Composition, call: Int) -> Bool {
-  (method, so_far) = (composition.method, composition.touch.rows)
+  (method, target, so_far) = (composition.method, composition.target, composition.touch.rows)
   all = with_lead(method, so_far, call)
   method.calls.get(call)?.name == choice.call and match choice.refusal {
-    none => can_follow(method, so_far, call) and choice.ends == all[all.size - 1].text()
-    some(text) => not can_follow(method, so_far, call)
-      and any refusal: Refusal { is_reason(refusal, all) and text == explain(method, refusal) }
+    none => can_follow(method, target, so_far, call) and choice.ends == all[all.size - 1].text()
+    some(text) => not can_follow(method, target, so_far, call) and any refusal: Refusal {
+      is_reason(refusal, target, all) and text == explain(method, target, refusal)
+    }
   }
 }
 
-fn explain(method: Method, refusal: Refusal) -> Text {
+fn explain(method: Method, target: Target, refusal: Refusal) -> Text {
   claim if refusal is :repeat(repeat) { result == of_repeat(method, repeat).message }
 
   match refusal {
     :repeat(repeat) => of_repeat(method, repeat).message
-    :too_long => "That call would take the game past {max_length} changes."
+    :too_short(length) => of_too_short(target, length).message
+    :too_long => "That call would take the game past {target.max} changes."
   }
 }
 
@@ -164,6 +170,16 @@ pub fn of_last_lead(people: Members, game: Game, composition: Composition) -> Pl
     rows: composition.rows_of(at).map(row => row.text()),
     status: game.status,
     turn: whose_turn(people, game),
+  }
+}
+
+// `length` is where rounds would come.
+pub data TooShortView is Json { error: Text = "too_short", message: Text, length: Int }
+
+pub fn of_too_short(target: Target, length: Int) -> TooShortView {
+  TooShortView {
+    message: "That call would bring rounds at row {length}, short of {target.min} changes.",
+    length,
   }
 }
 

@@ -26,13 +26,13 @@ pub type Hint = found(List<Size>) | no_way | gave_up
 
 pub fn find(composition: Composition) -> Hint {
   claim if result is :found(calls) {
-    is_way_home(composition.method, composition.touch.rows, calls)
+    is_way_home(composition.method, composition.target, composition.touch.rows, calls)
   }
 
   // No calls come home from here, however many there are.
   claim if result is :no_way {
     every calls: List<Size> {
-      not is_way_home(composition.method, composition.touch.rows, calls)
+      not is_way_home(composition.method, composition.target, composition.touch.rows, calls)
     }
   }
 
@@ -44,26 +44,26 @@ pub fn find(composition: Composition) -> Hint {
 
   hint = look_ahead.search(composition)
   if hint is :found(calls) and not comes_home(composition, calls) {
-    panic("the way home is too long")
+    panic("the way home misses the target")
   }
 
   hint
 }
 
 // A search has its own test for repeats, so the game's rules get the last word. Returns false if
-// the calls would make the game too long.
+// the calls would make the game too long or too short.
 fn comes_home(composition: Composition, calls: [Size]) -> Bool {
   claim if result {
-    is_way_home(composition.method, composition.touch.rows, calls)
+    is_way_home(composition.method, composition.target, composition.touch.rows, calls)
   }
 
   var finished = copy composition
   for at, call in calls {
-    invariant is_way_home(composition.method, composition.touch.rows, calls)
-      == is_way_home(composition.method, finished.touch.rows, calls[at..])
+    invariant is_way_home(composition.method, composition.target, composition.touch.rows, calls)
+      == is_way_home(composition.method, composition.target, finished.touch.rows, calls[at..])
 
     finished.ring(call) catch refusal {
-      if refusal is :too_long { return false }
+      if refusal is :too_long | :too_short(_) { return false }
       panic("the way home repeats a row")
     }
   }

@@ -1,6 +1,9 @@
 import random
 import ./method { Method, WrittenCall }
-import ./examples { called, grandsire_doubles, plain_bob_minor, with_bob_and_single }
+import ./examples {
+  called, grandsire_doubles, plain_bob_doubles, plain_bob_minor, with_bob_and_single,
+}
+import ./target { Target }
 
 expect find(called(plain_bob_minor(), "")) == :found([1, 1, 1])
 expect find(called(plain_bob_minor(), "pppp")) == :found([0])
@@ -25,6 +28,14 @@ test "a way home that is long isn't taken for a dead end" {
   far_out = "spssssspspbsbbppbpspbbpbbspb"
   expect called(plain_bob_minor(), far_out + "bpspbbpssspbbpbpbpbp").status() == :home
   expect find(called(plain_bob_minor(), far_out)) is :found(_) | :gave_up
+}
+
+test "a way home has to end within the target" {
+  expect find(called(plain_bob_minor(), "", Target { max: 40 })) == :found([1, 1, 1])
+  expect find(called(plain_bob_minor(), "pb", Target { max: 40 })) is :no_way
+  expect find(called(plain_bob_doubles(), "", Target { min: 7, max: 13 })) is :no_way
+  expect find(called(plain_bob_doubles(), "", Target { min: 120 })) is :found(calls)
+    and calls.size == 12
 }
 
 type Choice = Int where 0 <= it < 3
@@ -92,6 +103,26 @@ test "in any method, the hint only gives up on what's more than 12 leads away" (
   pattern = notation_of([2, 0, 2] + picks.first_items(5))
   var composition =
     Composition(with_bob_and_single(5, pattern, notation_of(bob), notation_of(single)))
+  for choice in choices {
+    if composition.touch.is_home() { break }
+    check_hint(composition)
+    composition.ring(choice) catch _ {}
+  }
+}
+
+type SmallLength = Int where 1 <= it <= 120
+
+test "with any target too, the hint only gives up on what's more than 12 leads away" (
+  picks: List<Pick>,
+  bob: [Pick; 1],
+  single: [Pick; 2],
+  ends: (SmallLength, SmallLength),
+  choices: List<Choice>,
+) {
+  pattern = notation_of([2, 0, 2] + picks.first_items(5))
+  method = with_bob_and_single(5, pattern, notation_of(bob), notation_of(single))
+  target = Target { min: min(ends.0, ends.1), max: max(ends.0, ends.1) }
+  var composition = Composition(method, target: target)
   for choice in choices {
     if composition.touch.is_home() { break }
     check_hint(composition)
