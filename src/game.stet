@@ -29,6 +29,7 @@ pub type Game {
   pub readonly seats: List<Seat> = [],
   pub readonly turns: List<Turn> = [],
   pub readonly status: Status,
+  pub readonly target: Target? = none,
 }
   // A plain claim would be tested on each game as the store reads it, which would take too long.
   claim every method {
@@ -38,6 +39,9 @@ pub type Game {
 pub Game is store.Row
 pub Game is Equal
 
+// The lengths at which the game may come home, whether or not it has a target.
+pub fn Game.lengths(self) -> Target { @target else Target {} }
+
 pub spec fn Game.calls(self) -> [Size] { @turns.map(turn => turn.call) }
 
 pub spec fn Game.rows(self) -> [Row] { rows_for(@method, @calls()) }
@@ -45,8 +49,8 @@ pub spec fn Game.rows(self) -> [Row] { rows_for(@method, @calls()) }
 // The turns can be rung, and `status` says where they end. Each was played from one of the seats,
 // and nobody has two of those.
 pub spec fn Game.is_sound(self) -> Bool {
-  can_be_rung(@method, Target {}, @calls())
-    and @status == status_after(@method, Target {}, @rows())
+  can_be_rung(@method, @lengths(), @calls())
+    and @status == status_after(@method, @lengths(), @rows())
     and (every turn in @turns { turn.seat < @seats.size })
     and every later in 0..@seats.size {
       every earlier in 0..later { @seats[earlier].member != @seats[later].member }
@@ -64,18 +68,25 @@ pub table Denial | status: u16 | message: Literal {
 }
 
 // The captain has the first seat. Whoever is told `invitation` may take the next.
-pub fn Game.new(title: Title, captain: Str, invitation: Str, method: Method) -> Game {
-  claim result.is_sound() and result.turns.is_empty()
+pub fn Game.new(
+  title: Title,
+  captain: Str,
+  invitation: Str,
+  method: Method,
+  target: Target? = none,
+) -> Game {
+  claim result.is_sound() and result.turns.is_empty() and result.target == target
 
   seats: List<Seat> = [Seat { member: captain }]
-  Game { title, captain, invitation, method, seats, status: Composition(method).status() }
+  status = Composition(method, target: target else Target {}).status()
+  Game { title, captain, invitation, method, seats, status, target }
 }
 
 pub fn Game.composition(self) -> Composition {
   claim identical(result.method, @method) and result.calls == @calls()
-  claim result.touch.rows == @rows()
+  claim result.touch.rows == @rows() and result.target == @lengths()
 
-  Composition(@method, @turns.map(turn => turn.call))
+  Composition(@method, @turns.map(turn => turn.call), @lengths())
 }
 
 // A sound game can always be rung again. Nothing calls this: it's here to be proved.
@@ -207,7 +218,7 @@ pub fn Game.play(edit self, member: Str, call_name: Str, from: Str? = none) -> C
   claim if fails { identical(self, old self) }
   claim if fails Refusal(refusal) {
     @method.find_call(call_name) is some(call)
-      and is_reason(refusal, Target {}, with_lead(@method, @rows(), call))
+      and is_reason(refusal, @lengths(), with_lead(@method, @rows(), call))
   }
 
   // The ringer who is next may make any call that can follow.
@@ -237,7 +248,7 @@ spec fn Game.may_play(self, member: Str, call_name: Str, from: Str?) -> Bool {
     and @seats[seat].member == member
     and (from is none or from == so_far[so_far.size - 1].text())
     and @method.find_call(call_name) is some(call)
-    and can_follow(@method, Target {}, so_far, call)
+    and can_follow(@method, @lengths(), so_far, call)
 }
 
 // Takes back the last lead. `number` has to name it, so a repeat can't take the one before too. If

@@ -41,8 +41,8 @@ fn new_game(
 }
 
 // Starts a game, has the others join it in order, and returns its path.
-fn start_game(captain: TestClient, others: [TestClient] = []) -> Text {
-  game = captain.post("/games", new_game("{captain.name}'s game"))
+fn start_game(captain: TestClient, others: [TestClient] = [], body: Text? = none) -> Text {
+  game = captain.post("/games", body else new_game("{captain.name}'s game"))
   for ringer in others {
     expect ringer.post("/invitations/{game.text_at("invitation")}", "").status() == 200
   }
@@ -70,6 +70,7 @@ test "a game survives a crash" with scenarios {
     game = ann.get(path)
     expect game.text_at("notation") == "x16x16x16x16x16x12"
     expect game.json_at("calls.1") == `{"name":"single","notation":"1234"}`
+    expect game.json_at("target") == "null"
   })
 }
 
@@ -360,6 +361,102 @@ test "a take-back's row is read as a call's is" with scenarios {
   })
 }
 
+fn doubles() -> Text { new_game("Doubles", 5, "5.1.5.1.5,125", "145", "123") }
+
+fn with_target(game: Str, target: Str) -> Text { "{game.trim_suffix("}")},\"target\":{target}}" }
+
+test "a target is shown with both of its numbers" with scenarios {
+  (sent, shown) = each(
+    (`{"min":1,"max":10}`, `{"min":1,"max":10}`),
+    (`{"min":7,"max":13}`, `{"min":7,"max":13}`),
+    (`{"max":5000}`, `{"min":1,"max":5000}`),
+    (`{"min":120}`, `{"min":120,"max":40320}`),
+    (`{}`, `{"min":1,"max":40320}`),
+    ("null", "null"),
+  )
+  with_server(() => {
+    expect sign_up("ann").post("/games", with_target(doubles(), sent)).json_at("target") == shown
+  })
+}
+
+test "a target that makes no sense is refused, and named" with scenarios {
+  with_server(() => {
+    ann = sign_up("ann")
+    for (target, field) in [
+      (`{"min":0}`, "target.min"),
+      (`{"min":50,"max":40}`, "target"),
+      (`{"max":40321}`, "target.max"),
+      (`{"min":60.5}`, "target.min"),
+      (`{"min":"60"}`, "target.min"),
+      (`{"min":121}`, "target.min"),
+      (`{"max":9}`, "target"),
+      ("120", "target"),
+    ] {
+      refused = ann.post("/games", with_target(doubles(), target))
+      expect refused.status() == 400 and refused.text_at("field") == field
+    }
+
+    // This comes round after six changes, before any call can act.
+    hunt = new_game("Hunt", 4, "12.14.12.14.12.14x", "14", "34")
+    expect ann.post("/games", with_target(hunt, `{"min":7}`)).text_at("field") == "target"
+    expect ann.get("/games").int_at("games.size") == 0
+    expect ann.post("/games", with_target(hunt, `{"min":6,"max":6}`)).status() == 201
+  })
+}
+
+test "a band that rings a 120 can't come home in 40" with scenarios {
+  with_server(() => {
+    (ann, bo) = (sign_up("ann"), sign_up("bo"))
+    path = start_game(ann, [bo], with_target(doubles(), `{"min":120,"max":120}`))
+    call_in_turn([ann, bo], path, "plain plain plain")
+    before = bo.get(path)
+    if each(false, true) {
+      kill()
+      start([])
+    }
+
+    refused = call(bo, path, "plain")
+    expect refused.status() == 409 and refused.text_at("error") == "too_short"
+    expect refused.int_at("length") == 40
+    expect refused.text_at("message")
+      == "That call would bring rounds at row 40, short of 120 changes."
+    expect before.text_at("choices.0.refusal") == refused.text_at("message")
+    expect bo.get(path).body == before.body and before.text_at("turn") == "bo"
+
+    call_in_turn([bo, ann], path, "bob plain plain plain bob plain plain plain bob")
+    game = ann.get(path)
+    expect game.text_at("status") == "home" and game.int_at("length") == 120
+    expect game.int_at("ringers.0.points") == 17 and game.int_at("ringers.1.points") == 28
+  })
+}
+
+test "a band that reaches its max is stuck, until the captain takes leads back" with scenarios {
+  with_server(() => {
+    ann = sign_up("ann")
+    path = start_game(ann, body: with_target(new_game("Short"), `{"max":40}`))
+    call_in_turn([ann], path, "plain bob")
+    expect ann.get(path).text_at("status") == "ringing"
+    expect ann.get("{path}/way-home").text_at("outcome") == "none"
+
+    expect call(ann, path, "bob").text_at("status") == "stuck"
+    game = ann.get(path)
+    for (at, name) in [(0, "plain"), (2, "single")] {
+      refused = call(ann, path, name)
+      expect refused.status() == 409 and refused.text_at("error") == "too_long"
+      expect refused.text_at("message") == "That call would take the game past 40 changes."
+      expect game.text_at("choices.{at}.refusal") == refused.text_at("message")
+    }
+
+    repeat = call(ann, path, "bob")
+    expect repeat.text_at("row") == "135264" and repeat.int_at("first_rung.number") == 12
+    expect ann.get(path).body == game.body and game.int_at("length") == 36
+
+    for lead in reverse 1..4 { expect ann.delete("{path}/leads/{lead}").status() == 204 }
+    follow_hint(ann, path)
+    expect ann.get(path).int_at("length") == 36
+  })
+}
+
 fn follow_hint(ringer: TestClient, path: Str) {
   hint = ringer.get("{path}/way-home")
   for at in 0..hint.int_at("calls.size") {
@@ -396,8 +493,7 @@ test "the hint finds a short way home on many bells" with scenarios {
 test "the hint says that there's no way home, before the band gets stuck" with scenarios {
   with_server(() => {
     ann = sign_up("ann")
-    doubles = new_game("Doubles", 5, "5.1.5.1.5,125", "145", "123")
-    path = "/games/{ann.post("/games", doubles).text_at("id")}"
+    path = start_game(ann, body: doubles())
     call_in_turn([ann], path, "bob plain bob plain single")
     game = ann.get(path)
     expect game.text_at("row") == "12435" and game.text_at("status") == "ringing"

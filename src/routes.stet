@@ -5,7 +5,7 @@ import json { Json }
 import server/http { Created, Reply, Request, Response, SignedIn }
 import server/verbs { Verbs }
 import ./bad_input { bad_field }
-import ./composition { Refusal }
+import ./composition { Composition, Refusal }
 import ./game { Denial, Game, Title }
 import ./method { Method, WrittenCall }
 import ./replies { GameList, WayHome }
@@ -31,15 +31,27 @@ pub fn add_routes(edit router: http.Router<Text>) {
 // A Title itself may be blank, since games that are already saved may have one.
 type NewTitle = Title where not it.is_blank(), "must not be blank"
 
-data NewGame is Json { title: NewTitle, bells: Stage, notation: Text, calls: List<WrittenCall> }
+data NewGame is Json {
+  title: NewTitle,
+  bells: Stage,
+  notation: Text,
+  calls: List<WrittenCall>,
+  target: Target?,
+}
 
 fn create(caller: SignedIn<Text>, request: Request, new: NewGame) -> Response {
   method = Method(new.bells, new.notation, new.calls)
+  if new.target is some(target) and target.min > rows.extent(new.bells) {
+    fail bad_field("target.min", "must be at most {rows.extent(new.bells)} on this many bells")
+  }
+
   database.write(request, caller, (state, tx) => {
-    game = Game(new.title, tx.user_id, new_invitation(), method)
-    if game.status is :stuck {
+    if Composition(method).status() is :stuck {
       fail bad_field("notation", "repeats a row in its first lead, whatever is called")
     }
+
+    game = Game(new.title, tx.user_id, new_invitation(), method, new.target)
+    if game.status is :stuck { fail bad_field("target", "rules out every first call") }
 
     id = tx.new_id()
     state.add(id, game)
@@ -82,15 +94,22 @@ fn play(caller: SignedIn<Text>, request: Request, id: Str, choice: Choice) -> Re
         Refusal(:repeat(repeat)) =>
           return http.json(409, json.encode(views.of_repeat(game.method, repeat)))
         Refusal(:too_short(length)) =>
-          return http.json(409, json.encode(views.of_too_short(Target {}, length)))
-        Refusal(:too_long) =>
-          fail error.conflict("A game has at most {max_length} changes.", code: "too_long")
+          return http.json(409, json.encode(views.of_too_short(game.lengths(), length)))
+        Refusal(:too_long) => fail too_long(game.target)
       }
     }
 
     state.save(id, game)
     Created(views.of_last_lead(tx.members, game, composition)).respond()
   })
+}
+
+fn too_long(target: Target?) -> error.Error {
+  if target is some(set) {
+    error.conflict("That call would take the game past {set.max} changes.", code: "too_long")
+  } else {
+    error.conflict("A game has at most {max_length} changes.", code: "too_long")
+  }
 }
 
 // `ends` is the row on which the captain saw the lead end. An empty one matches no row, as an empty

@@ -29,6 +29,13 @@ pub fn rounds(stage: Stage) -> Row {
   Row { bells: List.filled_by(stage, place => Bell(place)) }
 }
 
+// How many different rows there are on this many bells. Ringers call them the extent.
+pub fn extent(stage: Stage) -> Int {
+  var count = 1
+  for bells in 2..=stage { count *= bells }
+  count
+}
+
 pub spec fn is_rounds(row: Row) -> Bool {
   every place, bell in row.bells { bell == place }
 }

@@ -160,6 +160,13 @@ pub State is saved_state.Stored {
     kept_same_method = tx.keeps_rule("a game's method never changes", same_method)
     proved require kept_same_method
 
+    same_target = games.all_changes(before.games, (_, was, now) => {
+      was is none or now is none or was?.target == now?.target
+    })
+
+    kept_same_target = tx.keeps_rule("a game's target never changes", same_target)
+    proved require kept_same_target
+
     own_seats = games.all_changes(before.games, (_, was, now) => match (was, now) {
       (none, some(game)) => game.seats.all(seat => seat.member == tx.user_id)
       (some(earlier), some(later)) => are_fair_seats(earlier, later, tx.user_id)

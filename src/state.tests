@@ -2,6 +2,7 @@
 // would notice if a rule were weakened.
 import ./examples
 import ./method { Method }
+import ./target { Target }
 
 fn game_of(captain: Str) -> Game { Game("Tuesday", captain, "code", examples.plain_bob_minor()) }
 
@@ -110,6 +111,12 @@ test "a game's status only changes with its turns" {
 test "a game's method never changes" {
   other = Game("Tuesday", "ann", "code", examples.grandsire_doubles())
   expect not may_replace("ann", game_of("ann"), other)
+}
+
+test "a game's target never changes" {
+  other = Game("Tuesday", "ann", "code", examples.plain_bob_minor(), Target { min: 720 })
+  expect broken_rule("ann", game_of("ann"), state => state.save("g", other))
+    == "a game's target never changes"
 }
 
 // In these tests, nobody has an account.

@@ -53,6 +53,7 @@ pub data GameView {
   bells: Int,
   notation: Text,
   calls: List<WrittenCall>,
+  target: Target?,
   ringers: List<RingerView>,
   status: Status,
   turn: Text?,
@@ -74,6 +75,7 @@ pub fn of_game(people: Members, viewer: Str, id: Str, game: Game) -> GameView {
     bells: game.method.stage,
     notation: notation.write(game.method.pattern),
     calls: game.method.written_calls(),
+    target: game.target,
     ringers: of_ringers(people, game, composition),
     status: game.status,
     turn: whose_turn(people, game),
