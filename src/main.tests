@@ -427,6 +427,9 @@ test "a band that rings a 120 can't come home in 40" with scenarios {
     game = ann.get(path)
     expect game.text_at("status") == "home" and game.int_at("length") == 120
     expect game.int_at("ringers.0.points") == 17 and game.int_at("ringers.1.points") == 28
+    for sheet in ["composition", "composition/5"] {
+      expect bo.get("{path}/{sheet}").body.lines()[2] == "Target: 120 changes"
+    }
   })
 }
 

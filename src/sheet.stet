@@ -5,6 +5,7 @@ import ./game { Game }
 import ./notation
 import ./rows { Bell, Row, symbol }
 import ./standings
+import ./target { Target }
 
 // `names` has a name for each of the game's seats.
 pub fn for_every_bell(game: Game, names: [Text]) -> Text {
@@ -34,9 +35,14 @@ fn heading(game: Game, composition: Composition) -> Text {
   length = composition.length().with_noun("change", "changes")
   ending = if game.status is :home { "ending in rounds" } else { "not yet home" }
   var text = "{game.title}\n{length} on {method.stage} bells, {ending}\n"
+  if game.target is some(target) { text.add("Target: {in_words(target)} changes\n") }
   text.add("Method: {notation.write(method.pattern)}\n")
   for call in method.written_calls() { text.add("Call {call.name}: {call.notation}\n") }
   text
+}
+
+fn in_words(target: Target) -> Text {
+  if target.min == target.max { "{target.max}" } else { "{target.min} to {target.max}" }
 }
 
 fn scores(game: Game, composition: Composition, names: [Text]) -> Text {

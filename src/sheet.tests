@@ -1,3 +1,4 @@
+import ./examples
 import ./method { Method, WrittenCall }
 
 // Three bells come home in three leads of two changes. The last is called, though the call is only
@@ -65,4 +66,19 @@ test "a call that rounds forestalls isn't shown among the rows" {
   var game = Game("Tuesday", "a", "code", method)
   _ = game.play("a", "bob")
   expect for_one_bell(game, 0).ends_with("5  132  1..  in lead\n6  123  1..  in lead\n")
+}
+
+test "a target is the third line of both sheets, and changes nothing else" {
+  (target, line) = each(
+    (Target { min: 1250, max: 1350 }, "Target: 1250 to 1350 changes"),
+    (Target { min: 120, max: 120 }, "Target: 120 changes"),
+    (Target { max: 40 }, "Target: 1 to 40 changes"),
+  )
+  plain = Game("Tuesday", "a", "code", examples.yorkshire_major())
+  aimed = Game("Tuesday", "a", "code", examples.yorkshire_major(), target)
+  (was, now) = each(
+    (for_every_bell(plain, ["ann"]), for_every_bell(aimed, ["ann"])),
+    (for_one_bell(plain, 0), for_one_bell(aimed, 0)),
+  )
+  expect now.lines()[2] == line and now.replace("{line}\n", "") == was
 }
