@@ -439,7 +439,7 @@ test "a band that reaches its max is stuck, until the captain takes leads back" 
     path = start_game(ann, body: with_target(new_game("Short"), `{"max":40}`))
     call_in_turn([ann], path, "plain bob")
     expect ann.get(path).text_at("status") == "ringing"
-    expect ann.get("{path}/way-home").text_at("outcome") == "none"
+    expect ann.get("{path}/way-home").body == no_way
 
     expect call(ann, path, "bob").text_at("status") == "stuck"
     game = ann.get(path)
@@ -460,13 +460,17 @@ test "a band that reaches its max is stuck, until the captain takes leads back" 
   })
 }
 
+const no_way = `{"outcome":"none","calls":null,"length":null}`
+
 fn follow_hint(ringer: TestClient, path: Str) {
   hint = ringer.get("{path}/way-home")
   for at in 0..hint.int_at("calls.size") {
     call_in_turn([ringer], path, hint.text_at("calls.{at}"))
   }
 
-  expect hint.text_at("outcome") == "found" and ringer.get(path).text_at("status") == "home"
+  game = ringer.get(path)
+  expect hint.text_at("outcome") == "found" and game.text_at("status") == "home"
+  expect hint.int_at("length") == game.int_at("length")
 }
 
 test "a band that follows the hint comes home" with scenarios {
@@ -489,7 +493,18 @@ test "the hint finds a short way home on many bells" with scenarios {
     call_in_turn([ann], path, calls)
     expect ann.get(path).text_at("row") == row
     follow_hint(ann, path)
-    expect ann.get("{path}/way-home").body == `{"outcome":"found","calls":[]}`
+    length = ann.get(path).int_at("length")
+    expect ann.get("{path}/way-home").body
+      == "\{\"outcome\":\"found\",\"calls\":[],\"length\":{length}}"
+  })
+}
+
+test "the hint's length stops at rounds, even in the middle of a lead" with scenarios {
+  with_server(() => {
+    ann = sign_up("ann")
+    path = start_game(ann, body: new_game("Hunt", 3, "3.1.3.1", "3", "1.3"))
+    call_in_turn([ann], path, "plain")
+    expect ann.get("{path}/way-home").body == `{"outcome":"found","calls":["plain"],"length":6}`
   })
 }
 
@@ -500,7 +515,7 @@ test "the hint says that there's no way home, before the band gets stuck" with s
     call_in_turn([ann], path, "bob plain bob plain single")
     game = ann.get(path)
     expect game.text_at("row") == "12435" and game.text_at("status") == "ringing"
-    expect ann.get("{path}/way-home").body == `{"outcome":"none","calls":null}`
+    expect ann.get("{path}/way-home").body == no_way
   })
 }
 

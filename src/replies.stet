@@ -3,6 +3,7 @@
 import error
 import json { Json }
 import server/members { Members }
+import ./composition { Composition }
 import ./rows { Bell }
 import ./sheet
 import ./state { State }
@@ -33,15 +34,18 @@ pub fn show(state: State, people: Members, viewer: Str, id: Str) -> GameView {
 pub type Outcome = found | no_way | gave_up
 pub Outcome is Json { no_way as "none" }
 
-pub data WayHome { outcome: Outcome, calls: List<Text>? = none }
+// `length` is the number of changes that the whole game would have, after `calls`.
+pub data WayHome { outcome: Outcome, calls: List<Text>? = none, length: Int? = none }
 pub WayHome is Json { writes_null = true }
 
 pub fn hint(state: State, viewer: Str, id: Str) -> WayHome {
   game = state.game(viewer, id)
-  match way_home.find(game.composition()) {
+  composition = game.composition()
+  match way_home.find(composition) {
     :found(calls) => WayHome {
       outcome: :found,
       calls: calls.map(call => Text(game.method.calls[call].name)),
+      length: Composition(game.method, composition.calls + calls, composition.target).length(),
     }
     :no_way => WayHome { outcome: :no_way }
     :gave_up => WayHome { outcome: :gave_up }
