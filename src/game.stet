@@ -1,4 +1,5 @@
 // One game: who is playing it, and what they have called.
+import error
 import server/store
 import ./calling { can_be_rung, can_follow, rows_for, status_after, with_lead }
 import ./composition { Composition, Refusal, Status, is_reason }
@@ -65,6 +66,10 @@ pub table Denial | status: u16 | message: Literal {
   not_captain    | 403         | "Only the captain can do that."
   not_last_lead  | 409         | "Only the last lead can be taken back."
   band_full      | 409         | "This game has no room for another ringer."
+}
+
+pub fn denied(denial: Denial) -> error.Error {
+  error.new(denial.status, "{denial.message}", code: "{denial}")
 }
 
 // The captain has the first seat. Whoever is told `invitation` may take the next.

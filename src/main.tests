@@ -519,6 +519,47 @@ test "the hint says that there's no way home, before the band gets stuck" with s
   })
 }
 
+test "any ringer may try a call, and trying changes nothing" with scenarios {
+  with_server(() => {
+    (ann, bo, cy) = (sign_up("ann"), sign_up("bo"), sign_up("cy"))
+    path = start_game(ann, [bo], with_target(doubles(), `{"min":120,"max":120}`))
+    call_in_turn([ann, bo], path, "bob plain")
+    game = ann.get(path)
+    expect game.text_at("row") == "13425" and not game.contains("refusal")
+    for ringer in [ann, bo] {
+      for name in ["plain", "single"] {
+        hint = ringer.get("{path}/way-home?call={name}")
+        expect hint.text_at("outcome") == "found" and hint.text_at("calls.0") == name
+        expect hint.int_at("calls.size") == 10 and hint.int_at("length") == 120
+      }
+
+      expect ringer.get("{path}/way-home?call=bob").body == no_way
+    }
+
+    for name in ["plain", "extreme"] {
+      expect cy.get("{path}/way-home?call={name}").status() == 404
+    }
+
+    for name in ["extreme", "Plain", ""] {
+      refused = bo.get("{path}/way-home?call={name}")
+      expect refused.status() == 400 and refused.body == call(ann, path, name).body
+    }
+
+    expect ann.get(path).body == game.body
+  })
+}
+
+test "no call can be tried once the bells are home" with scenarios {
+  with_server(() => {
+    ann = sign_up("ann")
+    path = start_game(ann)
+    call_in_turn([ann], path, touch_of_108)
+    expect ann.get("{path}/way-home").body == `{"outcome":"found","calls":[],"length":108}`
+    expect ann.get("{path}/way-home?call=plain").body == no_way
+    expect ann.get("{path}/way-home?call=extreme").text_at("error") == "unknown_call"
+  })
+}
+
 test "the composition is printed for the whole band, and for each bell" with scenarios {
   with_server(() => {
     (ann, bo) = (sign_up("ann"), sign_up("bo"))

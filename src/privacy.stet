@@ -9,7 +9,7 @@ import ./state { State }
 import ./views { GameView }
 
 // Every GET about one game. Add a case for each new one. The list has a claim of its own.
-pub type Get = show | hint | print_all | print_bell(Int)
+pub type Get = show | hint(Text?) | print_all | print_bell(Int)
 
 type Outcome = shown(GameView) | hinted(WayHome) | printed(Text) | refused(error.Error)
 
@@ -20,7 +20,7 @@ fn outcome_of(state: State, people: Members, viewer: Str, id: Str, get: Get) -> 
 fn reply_to(state: State, people: Members, viewer: Str, id: Str, get: Get) -> Outcome {
   match get {
     :show => :shown(replies.show(state, people, viewer, id))
-    :hint => :hinted(replies.hint(state, viewer, id))
+    :hint(call) => :hinted(replies.hint(state, viewer, id, call))
     :print_all => :printed(replies.print_all(state, people, viewer, id))
     :print_bell(bell) => :printed(replies.print_bell(state, viewer, id, bell))
   }

@@ -4,6 +4,7 @@ import error
 import json { Json }
 import server/members { Members }
 import ./composition { Composition }
+import ./game { denied }
 import ./rows { Bell }
 import ./sheet
 import ./state { State }
@@ -38,10 +39,17 @@ pub Outcome is Json { no_way as "none" }
 pub data WayHome { outcome: Outcome, calls: List<Text>? = none, length: Int? = none }
 pub WayHome is Json { writes_null = true }
 
-pub fn hint(state: State, viewer: Str, id: Str) -> WayHome {
+// If `first_call` is given, only ways that begin with the call of that name are considered.
+pub fn hint(state: State, viewer: Str, id: Str, first_call: Str?) -> WayHome {
   game = state.game(viewer, id)
   composition = game.composition()
-  match way_home.find(composition) {
+  answer = if first_call is some(name) {
+    way_home.find_with(composition, game.method.find_call(name) else fail denied(:unknown_call))
+  } else {
+    way_home.find(composition)
+  }
+
+  match answer {
     :found(calls) => WayHome {
       outcome: :found,
       calls: calls.map(call => Text(game.method.calls[call].name)),

@@ -6,7 +6,7 @@ import server/http { Created, Reply, Request, Response, SignedIn }
 import server/verbs { Verbs }
 import ./bad_input { bad_field }
 import ./composition { Composition, Refusal }
-import ./game { Denial, Game, Title }
+import ./game { Denial, Game, Title, denied }
 import ./method { Method, WrittenCall }
 import ./replies { GameList, WayHome }
 import ./rows { Stage }
@@ -134,10 +134,6 @@ fn delete(caller: SignedIn<Text>, request: Request, id: Str) -> Response {
   })
 }
 
-fn denied(denial: Denial) -> error.Error {
-  error.new(denial.status, "{denial.message}", code: "{denial}")
-}
-
 type PageSize = Int where 1 <= it <= 200
 data Wanted is http.Query { from: Text = "", limit: PageSize = 50 }
 
@@ -151,8 +147,12 @@ fn show(caller: SignedIn<Text>, request: Request, id: Str) -> GameView {
   database.read(request, state => replies.show(state, people, caller.id, id))
 }
 
-fn hint(caller: SignedIn<Text>, request: Request, id: Str) -> WayHome {
-  database.read(request, state => replies.hint(state, caller.id, id))
+// `call` is the one that the way has to begin with. An empty name is unknown, and isn't left out.
+data Tried { call: Text? }
+Tried is http.Query { null_is_none = false }
+
+fn hint(caller: SignedIn<Text>, request: Request, id: Str, tried: Tried) -> WayHome {
+  database.read(request, state => replies.hint(state, caller.id, id, tried.call))
 }
 
 fn print_all(caller: SignedIn<Text>, request: Request, id: Str) -> Response {

@@ -50,6 +50,30 @@ pub fn find(composition: Composition) -> Hint {
   hint
 }
 
+// Considers only the ways that begin with this call.
+pub fn find_with(composition: Composition, call: Size) -> Hint {
+  require call < composition.method.calls.size
+  claim if result is :found(calls) {
+    calls.first() == call
+      and is_way_home(composition.method, composition.target, composition.touch.rows, calls)
+  }
+
+  claim if result is :no_way {
+    every calls: List<Size> {
+      calls.first() != call
+        or not is_way_home(composition.method, composition.target, composition.touch.rows, calls)
+    }
+  }
+
+  if composition.touch.is_home() { return :no_way }
+  var next = copy composition
+  next.ring(call) catch _ { return :no_way }
+  match find(next) {
+    :found(rest) => :found([call] + rest)
+    other => other
+  }
+}
+
 // A search has its own test for repeats, so the game's rules get the last word. Returns false if
 // the calls would make the game too long or too short.
 fn comes_home(composition: Composition, calls: [Size]) -> Bool {

@@ -38,6 +38,14 @@ test "a way home has to end within the target" {
     and calls.size == 12
 }
 
+test "a call that's tried may bring the bells home by itself, or be refused" {
+  expect find_with(called(plain_bob_minor(), "pppp"), 0) == :found([0])
+  expect find_with(called(plain_bob_minor(), "pppp", Target { min: 61 }), 0) is :no_way
+  expect find_with(called(plain_bob_minor(), "pppp", Target { max: 59 }), 0) is :no_way
+  expect find_with(called(plain_bob_minor(), "pbb"), 1) is :no_way
+  expect find_with(called(plain_bob_minor(), "bbb"), each(0..3)) is :no_way
+}
+
 type Choice = Int where 0 <= it < 3
 
 // `find` panics if its answer repeats a row or doesn't come home.
