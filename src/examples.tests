@@ -17,6 +17,10 @@ pub fn grandsire_doubles() -> Method { with_bob_and_single(5, "3,1.5.1.5.1", "3.
 
 pub fn plain_bob_doubles() -> Method { with_bob_and_single(5, "5.1.5.1.5,125", "145", "123") }
 
+pub fn grandsire_triples() -> Method { with_bob_and_single(7, "3,1.7.1.7.1.7.1", "3.1", "3.123") }
+
+pub fn plain_bob_major() -> Method { with_bob_and_single(8, "x18x18x18x18,12", "14", "1234") }
+
 pub fn yorkshire_major() -> Method {
   with_bob_and_single(8, "x38x14x58x16x12x38x14x78,12", "14", "1234")
 }

@@ -60,15 +60,7 @@ fn Search.new(composition: Composition) -> Search {
   claim stand_for(result.trail.rows.keys(), composition.touch.rows)
 
   method = composition.method
-  var fork = method.pattern.size
-  for at, call in method.calls {
-    invariant every other in 0..at {
-      fork + method.calls[other].changes.size <= method.pattern.size
-    }
-
-    fork = min(fork, method.pattern.size - call.changes.size)
-  }
-
+  fork = method.changes_before_calls()
   Search {
     target: composition.target,
     stem: packed.of_changes(method.pattern[..fork]),

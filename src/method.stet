@@ -95,6 +95,20 @@ pub fn Method.lead(self, call: Size) -> List<Change> {
   @pattern.first_items(@pattern.size - ending.size) + ending
 }
 
+// Returns how many changes at the start of a lead are the same whatever is called.
+pub fn Method.changes_before_calls(self) -> Size {
+  claim every call in @calls { result + call.changes.size <= @pattern.size }
+
+  var count = @pattern.size
+  for at, call in @calls {
+    invariant every other in 0..at { count + @calls[other].changes.size <= @pattern.size }
+
+    count = min(count, @pattern.size - call.changes.size)
+  }
+
+  count
+}
+
 // Returns the captain's calls, which leaves out "plain".
 pub fn Method.written_calls(self) -> List<WrittenCall> {
   @calls[1..].map(call => WrittenCall { name: call.name, notation: notation.write(call.changes) })

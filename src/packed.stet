@@ -73,6 +73,14 @@ pub fn PackedRow.after(self, change: PackedChange) -> PackedRow {
   PackedRow { bits: @bits ^ difference ^ (difference <<% 4) }
 }
 
+pub fn PackedRow.after_all(self, changes: [PackedChange]) -> PackedRow {
+  var row = copy self
+  for change in changes { row = row.after(change) }
+  row
+}
+
+pub fn PackedRow.bell_at(self, place: Int) -> Int { Int((@bits >> (4 * place)) & 15) }
+
 // Packed rows go through the same changes as real ones.
 pub proof fn changes_agree(from: PackedRow, step: PackedChange, row: Row, change: Change) {
   require from.stands_for(row) and step.stands_for(change)

@@ -27,6 +27,10 @@ pub fn Trail.new(touch: Touch) -> Trail {
   Trail { rows: Set.of(all) }
 }
 
+pub fn Trail.length(self) -> Int { @rows.size - 1 }
+
+pub fn Trail.last_row(self) -> PackedRow { @rows.key_at(@rows.size - 1) }
+
 // Adds a row for each change, until one is rounds, is a repeat or is past the target. Rounds is
 // refused if it comes too soon.
 pub fn Trail.ring(edit self, target: Target, changes: [PackedChange]) -> Progress {

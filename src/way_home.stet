@@ -1,12 +1,15 @@
 // A hint for a band that has lost its way: calls that would bring the bells home from here.
 //
-// There are two searches. The one here is breadth first, so what it finds is short, and on a few
-// bells it sees a long way. But it goes on from each row only by the first route that ends a lead
-// there, and stops after a fixed amount of work. So if it finds nothing, look_ahead.stet decides.
+// The search here is breadth first, so what it finds is short, and on a few bells it sees a long
+// way. But it goes on from each row only by the first route that ends a lead there, which is no
+// good for a target, so composer.stet takes its place in a game that has one. Both stop after a
+// fixed amount of work. So if they find nothing, look_ahead.stet decides.
 import ./calling { is_way_home }
+import ./composer
 import ./composition { Composition }
 import ./look_ahead
 import ./rows { Change, Row }
+import ./target { Target }
 
 // This is counted in rows. It's enough for every lead of Plain Bob Major with a bob and a single.
 const max_work = 400_000
@@ -37,10 +40,7 @@ pub fn find(composition: Composition) -> Hint {
   }
 
   if composition.touch.is_home() { return :found([]) }
-  var search = Search {}
-  if search.run(composition) is some(calls) and comes_home(composition, calls) {
-    return :found(calls)
-  }
+  if propose(composition) is some(calls) and comes_home(composition, calls) { return :found(calls) }
 
   hint = look_ahead.search(composition)
   if hint is :found(calls) and not comes_home(composition, calls) {
@@ -72,6 +72,12 @@ pub fn find_with(composition: Composition, call: Size) -> Hint {
     :found(rest) => :found([call] + rest)
     other => other
   }
+}
+
+fn propose(composition: Composition) -> List<Size>? {
+  if composition.target != Target {} { return composer.search(composition) }
+  var search = Search {}
+  search.run(composition)
 }
 
 // A search has its own test for repeats, so the game's rules get the last word. Returns false if

@@ -31,7 +31,7 @@ test "a way home that is long isn't taken for a dead end" {
 }
 
 test "a way home has to end within the target" {
-  expect find(called(plain_bob_minor(), "", Target { max: 40 })) == :found([1, 1, 1])
+  expect find(called(plain_bob_minor(), "", Target { max: 40 })) is :found([_, _, _])
   expect find(called(plain_bob_minor(), "pb", Target { max: 40 })) is :no_way
   expect find(called(plain_bob_doubles(), "", Target { min: 7, max: 13 })) is :no_way
   expect find(called(plain_bob_doubles(), "", Target { min: 120 })) is :found(calls)
