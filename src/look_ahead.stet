@@ -1,5 +1,5 @@
 // Tries every choice of calls for the next few leads. So it misses no way home that's as near as
-// that, and can tell when there's none at all.
+// that, and can tell when there's none at all. With a target, it often sees further.
 import ./calling { is_way_home, with_lead }
 import ./composition { Composition }
 import ./method { Method }
@@ -11,6 +11,11 @@ import ./way_home { Hint }
 
 // This is how far it looks with up to two calls besides plain.
 const max_leads = 12
+
+// With a target, it also tries to see to the end of a game that has room for no more leads than
+// this. It then gives up after starting `max_starts` leads.
+const max_leads_to_the_end = 128
+const max_starts = 100_000
 
 // Returns how many leads to look ahead, so that more calls don't make more work. The search may try
 // one lead more than this, to see whether the band would be stuck.
@@ -28,8 +33,26 @@ pub fn search(composition: Composition) -> Hint {
     }
   }
 
+  hint = look(composition, leads_to_try(composition.method.calls.size), starts: none)
+  if hint is not :gave_up or composition.target == Target {} { return hint }
+
+  // Where a target needs most of the rows that are left, few callings get far.
+  longest = min(composition.target.max, rows.extent(composition.method.stage))
+  room = (longest - composition.length()).ceil_div(composition.method.pattern.size)
+  if room <= max_leads_to_the_end { look(composition, room, starts: max_starts) } else { :gave_up }
+}
+
+fn look(composition: Composition, leads: Size, starts: Size?) -> Hint {
+  require not composition.touch.is_home()
+  claim if result is :no_way {
+    every calls: List<Size> {
+      not is_way_home(composition.method, composition.target, composition.touch.rows, calls)
+    }
+  }
+
   (method, target) = (composition.method, composition.target)
   var search = Search(composition)
+  search.starts_left = starts
   prove every calls: List<Size> {
     if is_way_home(method, target, composition.touch.rows, calls) {
       gets_home(search.target, search.stem, search.endings, search.trail.rows.keys(), calls)
@@ -40,7 +63,7 @@ pub fn search(composition: Composition) -> Hint {
     }
   }
 
-  if search.explore(leads_to_try(method.calls.size)) is some(calls) { return :found(calls) }
+  if search.explore(leads) is some(calls) { return :found(calls) }
   if search.can_go_further { :gave_up } else { :no_way }
 }
 
@@ -51,6 +74,7 @@ type Search {
   stem: List<PackedChange>,
   endings: List<List<PackedChange>>,
   trail: Trail,
+  starts_left: Size? = none,  // There's no limit if this is none.
   can_go_further: Bool = false,
 }
 
@@ -95,6 +119,15 @@ fn Search.explore(edit self, leads_left: Size) -> List<Size>? {
   }
 
   if leads_left == 0 and @can_go_further { return none }
+  if @starts_left is some(left) {
+    if left == 0 {
+      @can_go_further = true
+      return none
+    }
+
+    @starts_left = left - 1
+  }
+
   match @trail.ring(@target, @stem) {
     :refused => return none
     :home => return [0]
@@ -114,7 +147,7 @@ fn Search.explore(edit self, leads_left: Size) -> List<Size>? {
       :refused => {}
       :home => return [call]
       :rung if leads_left == 0 => @can_go_further = true
-      // allow(deep-input): it goes one level deeper for each lead, and tries 13 at most.
+      // allow(deep-input): it goes one level deeper for each lead, and tries 129 at most.
       :rung => if @explore(leads_left - 1) is some(rest) { return [call] + rest }
     }
 

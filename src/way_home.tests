@@ -138,6 +138,20 @@ test "with any target too, the hint only gives up on what's more than 12 leads a
   }
 }
 
+test "in a 720 of Surprise Minor, the hint always knows whether there's a way" (
+  choices: [Choice; 8],
+) {
+  set_time_limit(5m)
+  london = with_bob_and_single(6, "36x36.14x12x36.14x14.36,12", "14", "1234")
+  var composition = Composition(london, target: Target { min: 720 })
+  for choice in choices {
+    composition.ring(choice) catch _ {}
+  }
+
+  expect find(composition) is not :gave_up
+  check_hint(composition)
+}
+
 test "late in a game, when few rows are left, the hint still looks 12 leads ahead" (seed: u32) {
   var composition = Composition(plain_bob_minor()), rng = random.new(seed)
   for _ in 0..100 {
