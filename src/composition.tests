@@ -111,6 +111,7 @@ test "any method and calls ring as the model does" (
         expect composition.ring(choice) fails :repeat(repeat)
           and (repeat.row.text(), repeat.first, repeat.again) == (row, first, again)
       }
+      :too_short(_) | :too_long => panic("this game has no target")
     }
 
     expect composition.touch.rows.map(row => row.text()) == model

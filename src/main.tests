@@ -791,21 +791,45 @@ type Step =
   | empty_seat(Member, SeatNumber)
   | power_cut
 
-// A step by just anyone is mostly refused, so before each, whoever is next may make a call.
 test "the server agrees with a plain model of a game" (steps: [(Call?, Step); 12]) with scenarios {
   set_time_limit(5m)
-  with_server(() => {
-    clients = Member.all.map(member => sign_up(member.name))
-    path = "/games/{clients[0].post("/games", small_game).text_at("id")}"
-    var band = Band {}
-    for (next_call, step) in steps {
-      if next_call is some(call) and band.turn() is some(ringer) {
-        take_step(edit band, clients, path, :call(ringer, call))
-      }
+  with_server(() => { follow_model(Band {}, small_game, steps) })
+}
 
-      take_step(edit band, clients, path, step)
-    }
+// A lead of the small game has three changes, and four bells have 24 rows.
+type SmallLength = Int where 3 <= it <= 24
+
+test "the server agrees with that model when the game has a target" (
+  ends: (SmallLength, SmallLength),
+  steps: [(Call?, Step); 12],
+) with scenarios {
+  set_time_limit(5m)
+  (shortest, longest) = (min(ends.0, ends.1), max(ends.0, ends.1))
+  target = json.object().put("min", shortest).put("max", longest).finish()
+  with_server(() => {
+    follow_model(Band { shortest, longest }, with_target(small_game.trim(), target), steps)
   })
+}
+
+// A step by just anyone is mostly refused, so before each, whoever is next may make a call.
+fn follow_model(take band: Band, game: Text, steps: [(Call?, Step)]) {
+  clients = Member.all.map(member => sign_up(member.name))
+  path = start_game(clients[0], body: game)
+  for (next_call, step) in steps {
+    if next_call is some(call) and band.turn() is some(ringer) {
+      take_step(edit band, clients, path, :call(ringer, call))
+    }
+
+    take_step(edit band, clients, path, step)
+    for call in Call.all {
+      check_hint(band.lengths_with(call), clients[0].get("{path}/way-home?call={call.name}"))
+    }
+  }
+}
+
+// The small game is over within 12 leads, so its hint never gives up.
+fn check_hint(lengths: [Int], hint: Reply) {
+  expect if lengths.is_empty() { hint.body == no_way } else { lengths.has(hint.int_at("length")) }
 }
 
 fn take_step(edit band: Band, clients: [TestClient], path: Str, step: Step) {
@@ -854,6 +878,10 @@ fn check_call(edit band: Band, member: Member, choice: Call, reply: Reply) {
     expect reply.text_at("row") == row
     expect reply.json_at("first_rung") == whereabouts(first)
     expect reply.json_at("repeated_at") == whereabouts(again)
+  } else if was_next and band.outcome(choice) is :too_short(length) {
+    expect reply.text_at("error") == "too_short" and reply.int_at("length") == length
+  } else if was_next {
+    expect reply.text_at("error") == "too_long"
   }
 }
 

@@ -16,7 +16,7 @@ fn model_next(row: Str, places: Str) -> Text {
   next
 }
 
-pub type Outcome = rung(List<Text>) | repeats(Text, Int, Int)
+pub type Outcome = rung(List<Text>) | repeats(Text, Int, Int) | too_short(Int) | too_long
 
 pub fn model_ring(so_far: [Text], lead: [Text]) -> Outcome {
   var all = copy so_far
@@ -54,14 +54,39 @@ fn Call.changes(self) -> List<Text> {
 pub data Lead { ringer: Member, call: Call, rows: List<Text> }
 
 // A game of that method. `seats` has everyone who has ever joined, in order.
-pub data Band { seats: List<Member> = [:ann], away: List<Member> = [], leads: List<Lead> = [] }
+pub data Band {
+  seats: List<Member> = [:ann],
+  away: List<Member> = [],
+  leads: List<Lead> = [],
+  shortest: Int = 1,
+  longest: Int = 40_320,
+}
 
 pub fn Band.rows(self) -> List<Text> {
   last = @leads.last() else return ["1234"]
   last.rows
 }
 
-pub fn Band.outcome(self, call: Call) -> Outcome { model_ring(@rows(), call.changes()) }
+pub fn Band.outcome(self, call: Call) -> Outcome {
+  outcome = model_ring(@rows(), call.changes())
+  :rung(rows) = outcome else return outcome
+  changes = rows.size - 1
+  if changes > @longest { return :too_long }
+  if rows.last() == "1234" and changes < @shortest { :too_short(changes) } else { outcome }
+}
+
+// Returns every length at which the bells could come home, if this call were made next.
+pub fn Band.lengths_with(self, call: Call) -> List<Int> {
+  if @is_home() { return [] }
+  :rung(rows) = @outcome(call) else return []
+  var next = copy self
+  next.leads.push(Lead { ringer: :ann, call, rows })
+  if next.is_home() {
+    [rows.size - 1]
+  } else {
+    Call.all.flat_map(later => next.lengths_with(later))
+  }
+}
 
 // The row on which the last lead would have ended, if it had had this call.
 pub fn Band.end_with(self, call: Call) -> Text? {
