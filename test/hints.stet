@@ -8,10 +8,11 @@ import web
 data Login is Json { name: Text, password: Text }
 data Joined is Json { token: Text }
 data Call is Json { name: Text, notation: Text }
-data NewGame is Json { title: Text, bells: Int, notation: Text, calls: List<Call> }
+data Target is Json { min: Int, max: Int }
+data NewGame is Json { title: Text, bells: Int, notation: Text, calls: List<Call>, target: Target? }
 data Game is Json { id: Text }
 data Move is Json { call: Text }
-data WayHome is Json { outcome: Text }
+data WayHome is Json { outcome: Text, calls: List<Text>?, length: Int? }
 
 // Starts the server, and waits until it says that it's ready.
 fn start() -> exec.Child {
@@ -23,9 +24,17 @@ fn start() -> exec.Child {
 }
 
 // Starts a game, rings a lead for each of the letters p, b and s, and returns the game's id.
-fn ring(api: web.Client, bells: Int, notation: Str, bob: Str, single: Str, letters: Str) -> Text {
+fn ring(
+  api: web.Client,
+  bells: Int,
+  notation: Str,
+  bob: Str,
+  single: Str,
+  letters: Str,
+  target: Target? = none,
+) -> Text {
   calls: List<Call> = [Call { name: "b", notation: bob }, Call { name: "s", notation: single }]
-  new = NewGame { title: "Lost", bells, notation, calls }
+  new = NewGame { title: "Lost", bells, notation, calls, target }
   id = api.post_json<Game>("/games", json.encode(new)).id
   for letter in letters.chars {
     move = Move { call: if letter == 'p' { "plain" } else { "{letter}" } }
@@ -45,6 +54,24 @@ fn check_hint(api: web.Client, id: Str, outcome: Str) -> Duration {
   Clock.monotonic() - began
 }
 
+// Other scripts share the machine, so one quick answer is enough.
+fn check_quick_hint(api: web.Client, id: Str, outcome: Str) {
+  if List.filled_by(5, _ => check_hint(api, id, outcome)).all(time => time >= 1s) {
+    panic("a hint in a real method takes a second or more")
+  }
+}
+
+// Asks the way at every turn, and makes its first call, until the bells are home.
+fn follow_hints(api: web.Client, id: Str, target: Target) {
+  loop {
+    hint = api.get_json<WayHome>("/games/{id}/way-home")
+    length = hint.length else panic("the hint has lost the way")
+    if not target.min <= length <= target.max { panic("the way home misses the target") }
+    call = hint.calls?.first() else return
+    _ = api.post_json<json.RawJson>("/games/{id}/leads", json.encode(Move { call }))
+  }
+}
+
 fn main() {
   url = settings.url("URL") else panic("URL isn't set")
   var api = web.Client { site: web.site(url) }
@@ -53,13 +80,19 @@ fn main() {
   token = api.post_json<Joined>("/join", json.encode(login)).token
   api.auth = web.bearer_from_secret(copy token, url)
 
-  // To give up, the hint has to try everything. Other scripts share the machine, so one quick
-  // answer is enough.
+  // To give up, the hint has to try everything.
   cambridge = "x3Tx14x125Tx36x147Tx58x169Tx70x18x9Tx10xET,12"
   lost = ring(api, 12, cambridge, "14", "1234", "pbspppbspsppbbpsppbp")
-  if List.filled_by(5, _ => check_hint(api, lost, "gave_up")).all(time => time >= 1s) {
-    panic("a hint in a real method takes a second or more")
-  }
+  check_quick_hint(api, lost, "gave_up")
+
+  // Rounds can't come at this length, which is past 12 leads, so every search runs to its limit.
+  odd = ring(api, 12, cambridge, "14", "1234", "", Target { min: 1260, max: 1260 })
+  check_quick_hint(api, odd, "gave_up")
+
+  peal = Target { min: 5000, max: 5200 }
+  major = ring(api, 8, "x18x18x18x18,12", "14", "1234", "", peal)
+  check_quick_hint(api, major, "found")
+  follow_hints(api, major, peal)
 
   // These leads are of the greatest length, and each call replaces all of one. There's room in the
   // game for just 12 more.
@@ -67,6 +100,10 @@ fn main() {
   (bob, single) = ("{lead.trim_suffix("12")}14", "{lead}34")
   nearly_full = ring(api, 16, lead, bob, single, "bsspppbspsssbbbs".repeat(19)[..303])
   _ = check_hint(api, nearly_full, "none")
+
+  // No way home is longer than this one.
+  longest = Target { min: 40_320, max: 40_320 }
+  _ = check_hint(api, ring(api, 16, lead, bob, single, "", longest), "found")
 
   _ = exec.stop(server, :term, 10s)
 }
