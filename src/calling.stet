@@ -52,6 +52,15 @@ pub spec fn is_way_home(method: Method, target: Target, so_far: [Row], calls: [S
     and is_way_home(method, target, with_lead(method, so_far, call), calls[1..])
 }
 
+pub proof fn way_ends_in_rounds(method: Method, target: Target, made: [Size], way: [Size]) {
+  require is_way_home(method, target, rows_for(method, made), way)
+  claim ends_in_rounds(rows_for(method, made + way))
+
+  if way.size > 0 {
+    way_ends_in_rounds(method, target, made + [way[0]], way[1..])
+  }
+}
+
 pub spec fn status_after(method: Method, target: Target, so_far: [Row]) -> Status {
   if ends_in_rounds(so_far) { return :home }
   if any call in 0..method.calls.size { can_follow(method, target, so_far, call) } {

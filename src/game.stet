@@ -41,7 +41,16 @@ pub Game is store.Row
 pub Game is Equal
 
 // The lengths at which the game may come home, whether or not it has a target.
-pub fn Game.lengths(self) -> Target { @target else Target {} }
+pub fn Game.lengths(self) -> Target {
+  // Other claims call this, so it says what it gives without using Target's defaults.
+  claim if @target is some(target) {
+    result == target
+  } else {
+    result.min == 1 and result.max == 40_320
+  }
+
+  @target else Target {}
+}
 
 pub spec fn Game.calls(self) -> [Size] { @turns.map(turn => turn.call) }
 
@@ -100,6 +109,17 @@ pub fn Game.rings_again(self) -> Composition {
   claim never panics
 
   @composition()
+}
+
+// A sound game is never longer than its target's max, and never comes home before its min.
+pub proof fn keeps_to_its_target(game: Game) {
+  require game.is_sound()
+
+  spec length = game.rows().size - 1
+  claim length <= 40_320
+  claim if game.target is some(target) {
+    length <= target.max and (game.status is not :home or length >= target.min)
+  }
 }
 
 // Only a game's captain, and its ringers who haven't left, may see it.

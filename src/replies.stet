@@ -3,6 +3,7 @@
 import error
 import json { Json }
 import server/members { Members }
+import ./calling
 import ./composition { Composition }
 import ./game { denied }
 import ./rows { Bell }
@@ -41,6 +42,12 @@ pub WayHome is Json { writes_null = true }
 
 // If `first_call` is given, only ways that begin with the call of that name are considered.
 pub fn hint(state: State, viewer: Str, id: Str, first_call: Str?) -> WayHome {
+  // There's a length just when there's a way, and it's one that the captain asked for.
+  claim if succeeds { (result.length is not none) == (result.outcome is :found) }
+  claim if succeeds and result.length is some(length) and state.stored(id)?.target is some(target) {
+    target.min <= length <= target.max
+  }
+
   game = state.game(viewer, id)
   composition = game.composition()
   answer = if first_call is some(name) {
@@ -50,10 +57,13 @@ pub fn hint(state: State, viewer: Str, id: Str, first_call: Str?) -> WayHome {
   }
 
   match answer {
-    :found(calls) => WayHome {
-      outcome: :found,
-      calls: calls.map(call => Text(game.method.calls[call].name)),
-      length: Composition(game.method, composition.calls + calls, composition.target).length(),
+    :found(calls) => {
+      proof calling.way_ends_in_rounds(game.method, composition.target, composition.calls, calls)
+      WayHome {
+        outcome: :found,
+        calls: calls.map(call => Text(game.method.calls[call].name)),
+        length: Composition(game.method, composition.calls + calls, composition.target).length(),
+      }
     }
     :no_way => WayHome { outcome: :no_way }
     :gave_up => WayHome { outcome: :gave_up }
