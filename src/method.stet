@@ -100,11 +100,7 @@ pub fn Method.changes_before_calls(self) -> Size {
   claim every call in @calls { result + call.changes.size <= @pattern.size }
 
   var count = @pattern.size
-  for at, call in @calls {
-    invariant every other in 0..at { count + @calls[other].changes.size <= @pattern.size }
-
-    count = min(count, @pattern.size - call.changes.size)
-  }
+  for call in @calls { count = min(count, @pattern.size - call.changes.size) }
 
   count
 }
