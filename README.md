@@ -67,6 +67,11 @@ That begins with the scores and the calling, and goes on to the rows:
   2413**5678**. It scores a point for each bell in the run, for whoever called the lead.
 - **Coming home** ends the game, and scores two points for each lead that the band has rung. Then the
   most points wins, and a tie is shared. Until then nobody has won, so everyone needs a way home.
+- **A target** is optional, as in `"target": {"min": 1250, "max": 1350}` for a quarter peal. Both count
+  changes, both ends are allowed, and they default to 1 and 40,320. A call that would bring rounds
+  before `min` gets 409 `too_short`, with the `length` at which it would come, and one that would pass
+  `max` gets 409 `too_long`. A target needn't be within reach, but it's refused if `min` is more than
+  the number of rows on those bells, or if it rules out every first call.
 
 ## Routes
 
@@ -76,12 +81,12 @@ Send `Authorization: Bearer TOKEN` with all but the first.
 |-|-|
 | `POST /join`, `POST /login` | Takes a `name` and a `password`, and returns a `token` |
 | `POST /logout`, `DELETE /me` | Ends the session, or deletes the account, which may need the `password` |
-| `POST /games` | Starts a game, with you as its captain and first ringer |
+| `POST /games` | Starts a game, with you as its captain and first ringer. It may have a `target` |
 | `POST /invitations/:invitation` | Joins a game. Only its captain is shown the invitation |
 | `GET /games` | Your games, newest first, and whose turn it is in each. Pass `next` back as `?from=` |
 | `GET /games/:id` | The scores, the leads so far, and what each call would do next |
 | `POST /games/:id/leads` | Makes a `call`. Add `from`, the last row you saw, to be refused if the bells aren't there |
-| `GET /games/:id/way-home` | Suggests `calls` that come home, or says that there's no way, as below |
+| `GET /games/:id/way-home` | Suggests `calls` that come home, or says that there's no way, as below. Add `?call=NAME` to try a call |
 | `GET /games/:id/composition` | Prints the calling and the rows, with every bell's path |
 | `GET /games/:id/composition/:bell` | Prints the path of one bell, from 1 to 16, and which bell it follows |
 | `DELETE /games/:id/leads/:lead` | The captain takes back the last lead, as when the game is `stuck`. Add `?ends=ROW`, the row on which you saw it end, to get 409 `moved_on` if it ends on any other |
@@ -99,18 +104,36 @@ ringer is still in. Those are kept, with no captain, until their last ringer goe
 
 ### The way home
 
-| `outcome` | What it means | `calls` |
-|-|-|-|
-| `found` | These calls come home, though others may be shorter | A list, which is empty if the bells are home |
-| `none` | No calls, however many, come home within the game's limit, so leads have to be taken back | null |
-| `gave_up` | The search couldn't tell | null |
+| `outcome` | What it means | `calls` | `length` |
+|-|-|-|-|
+| `found` | These calls come home within any target, though others may be shorter | A list, which is empty if the bells are home | The changes that the whole game would then have |
+| `none` | No calls, however many, come home within the target or the game's limit | null | null |
+| `gave_up` | The search couldn't tell | null | null |
+
+With `?call=NAME`, only ways that begin with that call count, and `calls` includes it. The outcome is
+`none` if the call would be refused, or the bells are home.
 
 With up to two calls besides plain, on any number of bells, it's `found` if there's a way home of 12
 leads or fewer, and `none` if every choice of calls gets stuck within 12 leads. With more calls it's
 only sure of fewer leads, down to 4 with 16 calls. A stuck game always gets `none`. Beyond that it may
 give up, though on up to eight bells it usually finds a way.
 
-A hint in a real method takes under a second: about a quarter of one to give up in Cambridge Maximus.
+With a target, it also looks for long ways. Once it has found one, it goes on finding one for as long as
+the band makes the first call of each answer. A target of 1 to 40,320 rules nothing out, so it gets the
+same hints as no target. This is what to expect with a bob and a single:
+
+| Length | The hint |
+|-|-|
+| A 720 of Plain Bob Minor; a quarter peal of Grandsire Triples, Plain Bob Major or Yorkshire Major; a peal of Plain Bob Major | Finds it from the opening rounds |
+| A 720 of Cambridge, Kent or London Minor | Finds it, and after the band's own calls usually knows whether it's still possible |
+| A quarter peal on 7 to 12 bells, or a peal on 8 to 12 | Nearly always finds it, even after the band's own calls, unless they've strayed with few leads left |
+| Either of those on 14 bells | Usually finds it |
+| Either of those on 16 bells | Often gives up |
+| Most of the rows on seven bells or more, as in a peal of Triples | Gives up |
+| A length at which the method can never come round | May give up, and not say `none` |
+
+A hint in a real method takes under a second: about a quarter of one to give up in Cambridge Maximus, or
+up to half with a target.
 The longest leads, with calls that replace all of them, take a few seconds. If many slow hints are
 under way at once, the next may get 429.
 
@@ -124,17 +147,22 @@ saved games take the store's word for what it keeps.
 - No bell moves more than one place between rows, and every row has every bell once.
 - A game's rows are just those that its turns give. Each lead is the method's pattern, with the call's
   changes in place of its last ones. The turn that a game keeps has the call that was named.
-- The ringer who is next may make any call that repeats no row and stays within 40,320 changes, if any
-  `from` that they send is right. No other call is accepted, and a refused one leaves the game as it was.
+- A game is never longer than its target's `max`, or than 40,320 changes, and never comes home before
+  its `min`.
+- The ringer who is next may make any call that keeps to those limits and repeats no row, if any `from`
+  that they send is right. No other call is accepted, and a refused one leaves the game as it was.
 - A refusal for a repeat has the first row that would be repeated, and the number, lead and change at
   which it was first rung. Its sentence says the same, and so do a game's `choices`. A call is only
-  refused as `too_long` if it repeats no row.
+  refused as `too_long` or `too_short` if it is so, and repeats no row. `too_short` has the length at
+  which rounds would come.
 - A take-back that names a row only removes a lead that ends on that row.
 - A game is `home` just when its rows end in rounds, and `stuck` just when no call can follow.
 - Turns go round in the order of the seats, and pass over only those who have left.
-- The hint never says `none` when there's a way home, however long.
-- A way home that the hint gives can be rung to the end, and the bells are then home. The hint rings
-  it through to be sure, so that's checked on every call.
+- The hint never says `none` when there's a way home within the target, however long, that begins with
+  any call that was asked for.
+- A way home that the hint gives begins with that call, and can be rung to the end. The bells are then
+  home within the target, and its `length` is within the target too. The hint rings it through to be
+  sure, so that's checked on every call.
 - A row's text has each bell's symbol in order, so no two rows look alike.
 
 These stop at the values that a reply is made from. That the route passes on the caller's own call or
@@ -145,8 +173,8 @@ row, and sends back those values, is only tested.
 - Once its rows end in rounds, a game's rows and turns never change, though it can be deleted.
 - A save changes one game at most, so none grows with the number of games that a member is in.
 - A lead is only added by the ringer who is next, or taken back by the captain, one at a time.
-- A game's method never changes, and nobody else ever becomes its captain. Only its captain can delete
-  it, or its last ringer if it's finished and its captain has gone.
+- A game's method and target never change, and nobody else ever becomes its captain. Only its captain
+  can delete it, or its last ringer if it's finished and its captain has gone.
 - Nobody is given a seat by someone else, and only its ringer or the captain empties one.
 
 The first two start from an empty store, so they don't cover data that was edited by hand. The last
@@ -171,10 +199,12 @@ the same `idempotency-key` header gets its first reply again, even if its sender
 **Checked as the server runs:** a captain has at most 200 games, and no save for a deleted account
 removes a finished game that another ringer is in.
 
-**Only tested:** reading notation; which names and titles are refused; scoring; which rows are shown
-for each lead, and the printed sheets; that the list has all of your games; that the hint only gives up
-where it may, and how long it takes; calls that arrive together; that a deleted account ends up out of
-every game; that a game with no captain goes with its last ringer; and that an accepted call survives a
-crash or a power cut. The whole server is also compared with a plain model of a small game. Through the
-built server, test/run.stet rings a game of the greatest length on 16 bells, test/hints.stet asks for
-the hardest hints, and test/leaving.stet deletes the account of a ringer who is in 2,000 games.
+**Only tested:** reading notation; which names, titles and targets are refused; that a game gets the
+target that was sent; the wording of `too_short` and `too_long`; scoring; which rows are shown for each
+lead, and the printed sheets; that the list has all of your games; that the hint only gives up where it
+may, which lengths it finds, that it goes on finding them, that its `length` is exact, and how long it
+takes; calls that arrive together; that a deleted account ends up out of every game; that a game with no
+captain goes with its last ringer; and that an accepted call survives a crash or a power cut. The whole
+server is also compared with a plain model of a small game. Through the built server, test/run.stet
+rings a game of the greatest length on 16 bells, test/hints.stet asks for the hardest hints and follows
+them through a peal, and test/leaving.stet deletes the account of a ringer who is in 2,000 games.
