@@ -1,7 +1,11 @@
 # Notes
 
 ## Open questions
-None.
+- The ticket that lets the captain change the target doesn't mention one that the game has already
+  missed. Rule 10 outranks it there, so such a target gets 409. Is that what's wanted?
+- Should a finished game's target be fixed? Rule 5 is read as covering its calls and rows, and so its
+  points and winners. So the captain may still delete the target, or put one that the game's length
+  meets, and the sheets' "Target" line changes with it.
 
 ## Rules that must always hold
 1. No row appears twice, except for the starting order at the very end.
@@ -17,6 +21,8 @@ None.
 8. Deleting an account never takes a finished composition from a ringer who is still in that game.
 9. A take-back that names a row only ever removes a lead that ends on that row.
 10. A game is never longer than its target's `max`, and never comes home before its `min`.
+11. Nobody but its captain ever changes a game's target.
+12. A game's `status` and `choices` always go by the target that it shows.
 
 ## Other rules
 - Rows are numbered from 0, which is the opening rounds. Leads, changes, seats and bells count from 1.
@@ -36,9 +42,12 @@ None.
 - A call that would take a game past its `max`, which is 40,320 changes if it has no target, is refused
   as `too_long`. One that would bring rounds before its `min` is refused as `too_short`. But one that
   would repeat a row is refused for the repeat, even if that row is past `max`.
-- A target is set when the game starts, and never changes. A `target` of null is no target, and `{}`
-  is one of 1 to 40,320 changes. If the first lead repeats a row whatever is called, the 400 names
-  `notation` and not `target`.
+- A new game's `target` of null is no target, and `{}` is one of 1 to 40,320 changes. If the first lead
+  repeats a row whatever is called, the 400 names `notation` and not `target`.
+- A changed target gets 409 `already_longer` if the game is longer than its `max`, and 409
+  `already_home` if the bells came home before its `min`. A `max` of just the game's length is accepted.
+- A change of target is refused with 404, 403, 400 or 409, in that order. Its 400 names the field as a
+  new game's does, as in `target.min`. A body of null gets 400, and doesn't delete the target.
 - A call that reaches `max` exactly without bringing rounds is accepted, and the game is then stuck.
 - `way-home?call=` with an unknown or empty name gets 400 `unknown_call`, even once the bells are home.
 - Turns go in the order that ringers joined. Anyone with the invitation may join until the bells are
@@ -59,7 +68,7 @@ None.
   emptied, and the games that it was captain of are deleted. But one that's home is kept if another
   ringer has a seat and hasn't left it.
 - A game that's kept has the same rows, points and winners, and its captain is shown as "(departed)".
-  Nobody becomes captain, so nobody is shown its invitation, and deleting it or dropping a ringer gets
-  `not_captain`. The invitation still brings back a ringer who had left. The game is deleted when its
-  last ringer leaves or deletes their account.
+  Nobody becomes captain, so nobody is shown its invitation, and deleting it, changing its target or
+  dropping a ringer gets `not_captain`. The invitation still brings back a ringer who had left. The game
+  is deleted when its last ringer leaves or deletes their account.
 - A composition can be printed before it's finished, and then says "not yet home".
