@@ -75,6 +75,8 @@ pub table Denial | status: u16 | message: Literal {
   not_captain    | 403         | "Only the captain can do that."
   not_last_lead  | 409         | "Only the last lead can be taken back."
   band_full      | 409         | "This game has no room for another ringer."
+  already_longer | 409         | "The game is already longer than that target's max."
+  already_home   | 409         | "The bells came home before that target's min."
 }
 
 pub fn denied(denial: Denial) -> error.Error {
@@ -296,4 +298,18 @@ pub fn Game.take_back(edit self, member: Str, number: Int, ends: Str? = none) {
   if ends is some(row) and not is_at(@composition(), row) { fail Denial.moved_on }
   _ = @turns.pop()
   @status = :ringing  // That lead's call can be rung from here, if no other can.
+}
+
+// Replaces the target, or with none removes it. The leads that have been rung have to keep to the
+// new one, though it needn't be within reach.
+pub fn Game.set_target(edit self, member: Str, target: Target?) {
+  if member != @captain { fail Denial.not_captain }
+
+  lengths = target else Target {}
+  length = @composition().length()
+  if length > lengths.max { fail Denial.already_longer }
+  if @status is :home and length < lengths.min { fail Denial.already_home }
+
+  @target = target
+  @status = @composition().status()
 }

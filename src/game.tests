@@ -41,3 +41,37 @@ test "nobody new joins a finished game" {
   for _ in 0..3 { _ = game.play("ann", "bob") }
   expect game.join("bo") fails :finished
 }
+
+test "a new max may be the game's length, but no less" {
+  var game = game_with([])
+  for _ in 0..4 { _ = game.play("ann", "plain") }
+  before = copy game
+  expect game.set_target("ann", Target { max: 47 }) fails :already_longer
+  expect game == before
+
+  game.set_target("ann", Target { max: 48 })
+  expect game.status == :stuck and game.turns == before.turns
+  game.take_back("ann", 4)
+  expect game.status == :ringing and game.composition().status() == :ringing
+}
+
+test "a finished game only takes a target that it meets" {
+  var game = game_with([])
+  for _ in 0..3 { _ = game.play("ann", "bob") }
+  before = copy game
+  expect game.set_target("ann", Target { max: 35 }) fails :already_longer
+  expect game.set_target("ann", Target { min: 37 }) fails :already_home
+  expect game == before
+
+  game.set_target("ann", Target { min: 36, max: 36 })
+  expect game.status == :home and game.composition().length() == 36
+  game.set_target("ann", none)
+  expect game == before
+}
+
+test "nobody changes the target of a game whose captain has gone" {
+  var game = game_with(["bo"])
+  for ringer in ["ann", "bo", "ann"] { _ = game.play(ringer, "bob") }
+  game.depart("ann")
+  expect game.set_target(each("ann", "bo"), Target {}) fails :not_captain
+}

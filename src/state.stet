@@ -147,10 +147,11 @@ pub State is saved_state.Stored {
     proved require kept_in_turn
 
     same_status = games.all_changes(before.games, (_, was, now) => {
-      was?.turns != now?.turns or was?.status == now?.status
+      was?.turns != now?.turns or was?.target != now?.target or was?.status == now?.status
     })
 
-    kept_same_status = tx.keeps_rule("a game's status only changes with its turns", same_status)
+    kept_same_status =
+      tx.keeps_rule("a game's status only changes with its turns or its target", same_status)
     proved require kept_same_status
 
     same_method = games.all_changes(before.games, (_, was, now) => {
@@ -160,12 +161,15 @@ pub State is saved_state.Stored {
     kept_same_method = tx.keeps_rule("a game's method never changes", same_method)
     proved require kept_same_method
 
-    same_target = games.all_changes(before.games, (_, was, now) => {
-      was is none or now is none or was?.target == now?.target
+    captains_target = games.all_changes(before.games, (_, was, now) => match (was, now) {
+      (some(earlier), some(later)) =>
+        later.target == earlier.target or earlier.captain == tx.user_id
+      else => true
     })
 
-    kept_same_target = tx.keeps_rule("a game's target never changes", same_target)
-    proved require kept_same_target
+    kept_captains_target =
+      tx.keeps_rule("only its captain changes a game's target", captains_target)
+    proved require kept_captains_target
 
     own_seats = games.all_changes(before.games, (_, was, now) => match (was, now) {
       (none, some(game)) => game.seats.all(seat => seat.member == tx.user_id)

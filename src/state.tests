@@ -102,10 +102,10 @@ test "only its ringer takes a seat, and only they or the captain empty it" {
 }
 
 // No method of Game changes just its status, so this takes another method, and names the rule.
-test "a game's status only changes with its turns" {
+test "a game's status only changes with its turns or its target" {
   stuck = Game("Tuesday", "ann", "code", Method(4, "x14.14x", []))
   expect broken_rule("ann", game_of("ann"), state => state.save("g", stuck))
-    == "a game's status only changes with its turns"
+    == "a game's status only changes with its turns or its target"
 }
 
 test "a game's method never changes" {
@@ -113,10 +113,16 @@ test "a game's method never changes" {
   expect not may_replace("ann", game_of("ann"), other)
 }
 
-test "a game's target never changes" {
-  other = Game("Tuesday", "ann", "code", examples.plain_bob_minor(), Target { min: 720 })
-  expect broken_rule("ann", game_of("ann"), state => state.save("g", other))
-    == "a game's target never changes"
+test "only its captain changes a game's target" {
+  (first, second) = (Target { min: 720 }, Target { max: 12 })
+  (from, to): (Target?, Target?) = each((none, first), (first, second), (second, none))
+  var was = played(["bob"])
+  was.set_target("ann", from)
+  var now = copy was
+  now.set_target("ann", to)
+  expect may_replace("ann", was, now)
+  expect broken_rule(each("bo", ""), was, state => state.save("g", now))
+    == "only its captain changes a game's target"
 }
 
 // In these tests, nobody has an account.
