@@ -72,6 +72,10 @@ That begins with the scores and the calling, and goes on to the rows:
   before `min` gets 409 `too_short`, with the `length` at which it would come, and one that would pass
   `max` gets 409 `too_long`. A target needn't be within reach, but it's refused if `min` is more than
   the number of rows on those bells, or if it rules out every first call.
+- **Changing the target** is up to the captain, and costs nobody a turn. It applies at once, so a stuck
+  game may be ringing again, or a ringing one stuck. What has been rung has to keep to the new target: a
+  `max` below the game's length gets 409 `already_longer`, and once the bells are home, a `min` above it
+  gets 409 `already_home`.
 
 ## Routes
 
@@ -90,6 +94,8 @@ Send `Authorization: Bearer TOKEN` with all but the first.
 | `GET /games/:id/composition` | Prints the calling and the rows, with every bell's path |
 | `GET /games/:id/composition/:bell` | Prints the path of one bell, from 1 to 16, and which bell it follows |
 | `DELETE /games/:id/leads/:lead` | The captain takes back the last lead, as when the game is `stuck`. Add `?ends=ROW`, the row on which you saw it end, to get 409 `moved_on` if it ends on any other |
+| `PUT /games/:id/target` | The captain replaces the target with the body, such as `{"min": 1250, "max": 1350}`, and is sent the game. A part that's left out gets its default, and isn't carried over |
+| `DELETE /games/:id/target` | The captain leaves the game with no target |
 | `DELETE /games/:id/seats/:seat` | A ringer leaves, or the captain drops them |
 | `DELETE /games/:id` | The captain deletes the game |
 
@@ -119,8 +125,9 @@ only sure of fewer leads, down to 4 with 16 calls. A stuck game always gets `non
 give up, though on up to eight bells it usually finds a way.
 
 With a target, it also looks for long ways. Once it has found one, it goes on finding one for as long as
-the band makes the first call of each answer. A target of 1 to 40,320 rules nothing out, so it gets the
-same hints as no target. This is what to expect with a bob and a single:
+the band makes the first call of each answer, and the target stays the same. A target of 1 to 40,320
+rules nothing out, so it gets the same hints as no target. This is what to expect with a bob and a
+single:
 
 | Length | The hint |
 |-|-|
@@ -173,8 +180,8 @@ row, and sends back those values, is only tested.
 - Once its rows end in rounds, a game's rows and turns never change, though it can be deleted.
 - A save changes one game at most, so none grows with the number of games that a member is in.
 - A lead is only added by the ringer who is next, or taken back by the captain, one at a time.
-- A game's method and target never change, and nobody else ever becomes its captain. Only its captain
-  can delete it, or its last ringer if it's finished and its captain has gone.
+- A game's method never changes, and nobody else ever becomes its captain. Only its captain changes its
+  target. Only its captain can delete it, or its last ringer if it's finished and its captain has gone.
 - Nobody is given a seat by someone else, and only its ringer or the captain empties one.
 
 The first two start from an empty store, so they don't cover data that was edited by hand. The last

@@ -4,7 +4,7 @@ import error
 import json { Json }
 import server/http { Created, Reply, Request, Response, SignedIn }
 import server/verbs { Verbs }
-import ./bad_input { bad_field }
+import ./bad_input { bad_field, inside_field }
 import ./composition { Composition, Refusal }
 import ./game { Denial, Game, Title, denied }
 import ./method { Method, WrittenCall }
@@ -22,6 +22,8 @@ pub fn add_routes(edit router: http.Router<Text>) {
   router.write("DELETE /games/:id/seats/:seat", empty_seat)
   router.write("POST /games/:id/leads", play)
   router.write("DELETE /games/:id/leads/:lead", take_back)
+  router.write("PUT /games/:id/target", put_target)
+  router.write("DELETE /games/:id/target", delete_target)
   router.write("DELETE /games/:id", delete)
   router.read("GET /games/:id/way-home", hint)
   router.read("GET /games/:id/composition", print_all)
@@ -41,22 +43,28 @@ data NewGame is Json {
 
 fn create(caller: SignedIn<Text>, request: Request, new: NewGame) -> Response {
   method = Method(new.bells, new.notation, new.calls)
-  if new.target is some(target) and target.min > rows.extent(new.bells) {
-    fail bad_field("target.min", "must be at most {rows.extent(new.bells)} on this many bells")
-  }
-
   database.write(request, caller, (state, tx) => {
-    if Composition(method).status() is :stuck {
-      fail bad_field("notation", "repeats a row in its first lead, whatever is called")
-    }
-
+    check_start(method, new.target else Target {})
     game = Game(new.title, tx.user_id, new_invitation(), method, new.target)
-    if game.status is :stuck { fail bad_field("target", "rules out every first call") }
-
     id = tx.new_id()
     state.add(id, game)
     Created(views.of_game(tx.members, tx.user_id, id, game)).respond()
   })
+}
+
+// Fails with a 400 if a new game can't have this method and target.
+fn check_start(method: Method, target: Target) {
+  if target.min > rows.extent(method.stage) {
+    fail bad_field("target.min", "must be at most {rows.extent(method.stage)} on this many bells")
+  }
+
+  if Composition(method).status() is :stuck {
+    fail bad_field("notation", "repeats a row in its first lead, whatever is called")
+  }
+
+  if Composition(method, target: target).status() is :stuck {
+    fail bad_field("target", "rules out every first call")
+  }
 }
 
 fn new_invitation() -> Text { codec.hex(Random.bytes(16)) }
@@ -121,6 +129,33 @@ fn take_back(caller: SignedIn<Text>, request: Request, id: Str, lead: Int, seen:
   database.write(request, caller, (state, tx) => {
     var game = state.game(tx.user_id, id)
     game.take_back(tx.user_id, lead, seen.ends) catch denial { fail denied(denial) }
+    state.save(id, game)
+    http.empty(204)
+  })
+}
+
+// The body is read late, so that anyone but the captain gets 403 or 404 whatever they send.
+fn put_target(
+  caller: SignedIn<Text>,
+  request: Request,
+  id: Str,
+  body: http.Later<Target>,
+) -> Response {
+  database.write(request, caller, (state, tx) => {
+    var game = state.game(tx.user_id, id)
+    if game.captain != tx.user_id { fail denied(:not_captain) }
+    target = body.read() catch e { fail inside_field("target", e) }
+    check_start(game.method, target)
+    game.set_target(tx.user_id, target) catch denial { fail denied(denial) }
+    state.save(id, game)
+    http.json_of(200, views.of_game(tx.members, tx.user_id, id, game))
+  })
+}
+
+fn delete_target(caller: SignedIn<Text>, request: Request, id: Str) -> Response {
+  database.write(request, caller, (state, tx) => {
+    var game = state.game(tx.user_id, id)
+    game.set_target(tx.user_id, none) catch denial { fail denied(denial) }
     state.save(id, game)
     http.empty(204)
   })
