@@ -13,6 +13,7 @@ import ./examples
 import ./game { Game }
 import ./method { WrittenCall }
 import ./model { Band, Call, Member, small_game }
+import ./target { Target }
 
 fn with_server(scenario: fn()) { scenarios.run(main, scenario) }
 
@@ -194,6 +195,7 @@ test "a member and a game that already have such a name and title go on working"
     start(["RELEASE=today"])
     ann = as_user("ann").with_login(anonymous().post("/login", login, :form))
     expect ann.get("/games").text_at("games.0.title") == " "
+    expect ann.put("/games/old/target", `{"max":36}`).status() == 200
     call_in_turn([ann], "/games/old", "bob bob bob")
     expect ann.get("/games/old").text_at("status") == "home"
     expect try_sign_up("(departed)").text_at("error") == "bad_name"
@@ -914,6 +916,40 @@ test "when several calls arrive together, a turn is played once" with scenarios 
   })
 }
 
+test "when a call and a max that rules it out arrive together, just one is accepted"
+    with scenarios {
+  with_server(() => {
+    (ann, bo) = (sign_up("ann"), sign_up("bo"))
+    path = start_game(ann, [bo])
+    call_in_turn([ann], path, "plain")
+    replies = simulate(only: [], () => tasks.map_index(2, i => {
+      if i == 0 { call(bo, path, "plain") } else { ann.put("{path}/target", `{"max":12}`) }
+    }))
+
+    game = bo.get(path)
+    if replies[0].status() == 201 {
+      expect replies[1].text_at("error") == "already_longer"
+      expect game.int_at("length") == 24 and game.json_at("target") == "null"
+    } else {
+      expect replies[0].text_at("error") == "too_long" and replies[1].status() == 200
+      expect game.int_at("length") == 12 and game.text_at("status") == "stuck"
+    }
+  })
+}
+
+test "whatever fails, a target and its status are saved together" with scenarios {
+  with_server(() => {
+    ann = sign_up("ann")
+    path = start_game(ann)
+    call_in_turn([ann], path, "plain")
+    reply = simulate(() => ann.put("{path}/target", `{"max":12}`))
+    game = ann.get(path)
+    is_saved = game.json_at("target") != "null"
+    expect is_saved or reply.end is not :status(200)
+    expect game.text_at("status") == if is_saved { "stuck" } else { "ringing" }
+  })
+}
+
 test "whatever fails, an accepted call is kept and a retry isn't rung twice" with scenarios {
   with_server(() => {
     ann = sign_up("ann")
@@ -929,11 +965,16 @@ test "whatever fails, an accepted call is kept and a retry isn't rung twice" wit
 
 type SeatNumber = Int where 1 <= it <= 3
 
+// This goes just past the lengths that the small game's target may have.
+type TriedLength = Int where 2 <= it <= 25
+
 type Step =
   | call(Member, Call)
   | take_back(Member, Call?)  // They may say which call they saw, by the row that it ends on.
   | join(Member)
   | empty_seat(Member, SeatNumber)
+  | put_target(Member, TriedLength?, TriedLength?)
+  | delete_target(Member)
   | power_cut
 
 test "the server agrees with a plain model of a game" (steps: [(Call?, Step); 12]) with scenarios {
@@ -954,6 +995,16 @@ test "the server agrees with that model when the game has a target" (
   with_server(() => {
     follow_model(Band { shortest, longest }, with_target(small_game.trim(), target), steps)
   })
+}
+
+// Most drawn steps aren't the captain's, so this has her try a target after every call.
+test "the server agrees with that model when the target keeps changing" (
+  turns: [(Call, TriedLength?, TriedLength?); 8],
+) with scenarios {
+  set_time_limit(5m)
+  steps =
+    turns.map(((call, shortest, longest)) => (some(call), Step.put_target(:ann, shortest, longest)))
+  with_server(() => { follow_model(Band {}, small_game, steps) })
 }
 
 // A step by just anyone is mostly refused, so before each, whoever is next may make a call.
@@ -997,6 +1048,15 @@ fn take_step(edit band: Band, clients: [TestClient], path: Str, step: Step) {
       reply = clients[Int(member)].delete("{path}/seats/{seat}")
       expect reply.status() == band.empty_seat(member, seat)
     }
+    :put_target(member, shortest, longest) => {
+      var target = json.object()
+      if shortest is some(length) { target = target.put("min", length) }
+      if longest is some(length) { target = target.put("max", length) }
+      reply = clients[Int(member)].put("{path}/target", target.finish())
+      expect reply.status() == band.set_target(member, shortest else 1, longest else 40_320)
+    }
+    :delete_target(member) =>
+      expect clients[Int(member)].delete("{path}/target").status() == band.delete_target(member)
     :power_cut => {
       power_loss()
       start([])
@@ -1044,6 +1104,14 @@ fn check_game(band: Band, game: Reply) {
   expect game.text_at("status") == band.status() and game.text_at("row") == band.rows().last()
   expect game.json_at("turn")
     == if band.turn() is some(next) { json.quote(next.name) } else { "null" }
+  target = json.decode<Target?>(game.json_at("target")) else Target {}
+  expect target.min == band.shortest and target.max == band.longest
+  expect game.int_at("choices.size") == if band.is_home() { 0 } else { Call.all.size }
+  for at in 0..game.int_at("choices.size") {
+    is_refused = game.json_at("choices.{at}").contains("refusal")
+    expect is_refused == (band.outcome(Call.all[at]) is not :rung(_))
+  }
+
   expect game.int_at("leads.size") == band.leads.size
   for at, lead in band.leads {
     expect game.text_at("leads.{at}.ringer") == lead.ringer.name
@@ -1071,6 +1139,7 @@ fn set_up_customer(name: Str) -> Customer {
   path = start_game(captain, [ringer, spare])
   expect captain.post("{path}/leads", `{"call":"bob","from":"123456"}`).status() == 201
   expect call(ringer, path, "plain").status() == 201
+  expect captain.put("{path}/target", `{"min":36,"max":720}`).status() == 200
   Customer {
     people: [captain, ringer],
     leavers: [(spare, captain.new_request("DELETE", "{path}/seats/3", ""))],

@@ -134,6 +134,23 @@ pub fn Band.take_back(edit self, member: Member, ends: Str?) -> Int {
   if @is_home() or @leads.pop() is none { 409 } else { 204 }
 }
 
+pub fn Band.set_target(edit self, member: Member, shortest: Int, longest: Int) -> Int {
+  if not @is_seen_by(member) { return 404 }
+  if member != :ann { return 403 }
+  fresh = Band { shortest, longest }
+  if shortest > longest or shortest > 24 or fresh.status() == "stuck" { return 400 }
+  changes = @rows().size - 1
+  if changes > longest or (@is_home() and changes < shortest) { return 409 }
+  @shortest = shortest
+  @longest = longest
+  200
+}
+
+pub fn Band.delete_target(edit self, member: Member) -> Int {
+  status = @set_target(member, 1, 40_320)
+  if status == 200 { 204 } else { status }
+}
+
 pub fn Band.join(edit self, member: Member) -> Int {
   if @is_home() and not @seats.has(member) { return 409 }
   @seats.push_unique(member)

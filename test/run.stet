@@ -74,6 +74,17 @@ fn check_too_long(api: web.Client, id: Str) {
   }
 }
 
+// Only a target that takes in the whole game is accepted.
+fn check_targets(api: web.Client, id: Str) {
+  for (longest, status) in [(longest_game - 1, 409), (longest_game, 200)] {
+    put = web.Request { method: "PUT", body: :json(json.object().put("max", longest).finish()) }
+    :response(reply) = api.send("/games/{id}/target", put) else panic("a target gets no reply")
+    if reply.status != status { panic("a target gets the wrong reply") }
+  }
+
+  _ = api.request("/games/{id}/target", web.Request { method: "DELETE" })
+}
+
 fn check_sheet(api: web.Client, path: Url, rows: [Text]) {
   sheet = api.get(path).body.utf8() else panic("the sheet isn't text")
   (_, grid) = sheet.cut_text("The path of")
@@ -92,6 +103,7 @@ fn main() {
   rows = ring_to_the_limit(api, id)
   check_rows(rows)
   check_too_long(api, id)
+  check_targets(api, id)
 
   // The game is really on the disk.
   _ = exec.stop(server, :kill, 0s)
