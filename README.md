@@ -164,6 +164,9 @@ saved games take the store's word for what it keeps.
   which rounds would come.
 - A take-back that names a row only removes a lead that ends on that row.
 - A game is `home` just when its rows end in rounds, and `stuck` just when no call can follow.
+- A game's `status`, and which of its `choices` are refused, go by the target that it shows.
+- A game takes a new target, or none, just when its captain asks and the rows so far keep to it. That
+  changes nothing else but its `status`, so the same ringer is next. A refused one changes nothing.
 - Turns go round in the order of the seats, and pass over only those who have left.
 - The hint never says `none` when there's a way home within the target, however long, that begins with
   any call that was asked for.
@@ -172,8 +175,8 @@ saved games take the store's word for what it keeps.
   sure, so that's checked on every call.
 - A row's text has each bell's symbol in order, so no two rows look alike.
 
-These stop at the values that a reply is made from. That the route passes on the caller's own call or
-row, and sends back those values, is only tested.
+These stop at the values that a reply is made from. That the route passes on the caller's own call, row
+or target, and sends back those values, is only tested.
 
 **Proved of every route and job that saves:**
 - A saved game's turns can be rung again without a panic, and its `status` agrees with them.
@@ -206,12 +209,13 @@ the same `idempotency-key` header gets its first reply again, even if its sender
 **Checked as the server runs:** a captain has at most 200 games, and no save for a deleted account
 removes a finished game that another ringer is in.
 
-**Only tested:** reading notation; which names, titles and targets are refused; that a game gets the
+**Only tested:** reading notation; which names, titles and targets get 400; that a game gets the
 target that was sent; the wording of `too_short` and `too_long`; scoring; which rows are shown for each
 lead, and the printed sheets; that the list has all of your games; that the hint only gives up where it
 may, which lengths it finds, that it goes on finding them, that its `length` is exact, and how long it
 takes; calls that arrive together; that a deleted account ends up out of every game; that a game with no
-captain goes with its last ringer; and that an accepted call survives a crash or a power cut. The whole
-server is also compared with a plain model of a small game. Through the built server, test/run.stet
-rings a game of the greatest length on 16 bells, test/hints.stet asks for the hardest hints and follows
-them through a peal, and test/leaving.stet deletes the account of a ringer who is in 2,000 games.
+captain goes with its last ringer; and that an accepted call or target survives a crash or a power cut.
+The whole server is also compared with a plain model of a small game. Through the built server,
+test/run.stet rings a game of the greatest length on 16 bells and changes its target, test/hints.stet
+asks for the hardest hints and follows them through a peal, and test/leaving.stet deletes the account of
+a ringer who is in 2,000 games.

@@ -1,7 +1,7 @@
 // One game: who is playing it, and what they have called.
 import error
 import server/store
-import ./calling { can_be_rung, can_follow, rows_for, status_after, with_lead }
+import ./calling { can_be_rung, can_follow, ends_in_rounds, rows_for, status_after, with_lead }
 import ./composition { Composition, Refusal, Status, is_reason }
 import ./method { Method }
 import ./rows { Row }
@@ -303,12 +303,30 @@ pub fn Game.take_back(edit self, member: Str, number: Int, ends: Str? = none) {
 // Replaces the target, or with none removes it. The leads that have been rung have to keep to the
 // new one, though it needn't be within reach.
 pub fn Game.set_target(edit self, member: Str, target: Target?) {
+  // The captain may set any target that the rows so far haven't missed.
+  spec so_far = (old self).rows()
+  spec changes = so_far.size - 1
+  spec is_met = if target is some(new) {
+    changes <= new.max and (not ends_in_rounds(so_far) or changes >= new.min)
+  }
+
+  claim succeeds == (member == old @captain and is_met)
+
+  // Nothing else changes but the status, so it costs nobody a turn.
+  claim if succeeds {
+    identical(self, Game { ..old self, target, status: @status })
+  }
+
+  claim if succeeds and (old self).is_sound() { @next_seat() == (old self).next_seat() }
+  claim if fails { identical(self, old self) }
+
   if member != @captain { fail Denial.not_captain }
 
   lengths = target else Target {}
-  length = @composition().length()
-  if length > lengths.max { fail Denial.already_longer }
-  if @status is :home and length < lengths.min { fail Denial.already_home }
+  rung = @composition()
+  if rung.length() > lengths.max { fail Denial.already_longer }
+  if rung.touch.is_home() and rung.length() < lengths.min { fail Denial.already_home }
+  if target == @target { return }
 
   @target = target
   @status = @composition().status()

@@ -1,7 +1,7 @@
 // What the server says about a game, as JSON.
 import json { Json }
 import server/members { Members }
-import ./calling { can_follow, ends_in_rounds, with_lead }
+import ./calling { can_follow, ends_in_rounds, status_after, with_lead }
 import ./composition { Composition, Refusal, Status, is_reason }
 import ./touch { Repeat }
 import ./game { Game }
@@ -66,6 +66,17 @@ pub data GameView {
 pub GameView is Json { writes_null = true }
 
 pub fn of_game(people: Members, viewer: Str, id: Str, game: Game) -> GameView {
+  // The status and the choices go by the target that's shown.
+  spec shown = if result.target is some(target) { target } else { Target { min: 1, max: 40_320 } }
+  claim result.target == game.target
+  claim if game.is_sound() {
+    result.status == status_after(game.method, shown, game.rows())
+  }
+
+  claim every call, choice in result.choices {
+    (choice.refusal is none) == can_follow(game.method, shown, game.rows(), call)
+  }
+
   composition = game.composition()
   GameView {
     id,
