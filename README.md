@@ -164,28 +164,31 @@ saved games take the store's word for what it keeps.
   which rounds would come.
 - A take-back that names a row only removes a lead that ends on that row.
 - A game is `home` just when its rows end in rounds, and `stuck` just when no call can follow.
-- A game's `status`, and which of its `choices` are refused, go by the target that it shows.
-- A game takes a new target, or none, just when its captain asks and the rows so far keep to it. That
-  changes nothing else but its `status`, so the same ringer is next. A refused one changes nothing.
+- A game's `status`, and which of its `choices` are refused, go by the target that it shows. That the
+  list of games shows the same `status` is only tested.
+- The captain may delete the target, or put any that the rows so far keep to, unless it gets 400 as it
+  would in a new game. No other change of target is accepted, and a refused one changes nothing.
+- A change of target alters only the target and the `status`, so the same ringer is next.
 - Turns go round in the order of the seats, and pass over only those who have left.
-- The hint never says `none` when there's a way home within the target, however long, that begins with
-  any call that was asked for.
-- A way home that the hint gives begins with that call, and can be rung to the end. The bells are then
-  home within the target, and its `length` is within the target too. The hint rings it through to be
-  sure, so that's checked on every call.
+- The hint never says `none` when there's a way home within the target, however long. With `?call=`,
+  only ways that begin with that call count, and the hint gives no other.
+- A way that the hint gives can be rung, and brings the bells home within the target. Its `length` is
+  within the target too. This is checked on every hint, which rings the way through before giving it.
 - A row's text has each bell's symbol in order, so no two rows look alike.
 
-These stop at the values that a reply is made from. That the route passes on the caller's own call, row
-or target, and sends back those values, is only tested.
+These proofs cover the game's rules and the hint's search, and not the routes around them. It's only
+tested that a route passes on the call, row or target that was sent, saves the result, and replies with
+the answer that it was given.
 
 **Proved of every route and job that saves:**
 - A saved game's turns can be rung again without a panic, and its `status` agrees with them.
 - Once its rows end in rounds, a game's rows and turns never change, though it can be deleted.
-- A save changes one game at most, so none grows with the number of games that a member is in.
+- A save changes one game at most, however many games a member is in.
 - A lead is only added by the ringer who is next, or taken back by the captain, one at a time.
 - A game's method never changes, and nobody else ever becomes its captain. Only its captain changes its
   target. Only its captain can delete it, or its last ringer if it's finished and its captain has gone.
-- Nobody is given a seat by someone else, and only its ringer or the captain empties one.
+- Nobody is given a seat by someone else, and only its ringer or the captain empties one. That it takes
+  the invitation to join a game is only tested.
 
 The first two start from an empty store, so they don't cover data that was edited by hand. The last
 three are also checked on every save.
@@ -209,12 +212,17 @@ the same `idempotency-key` header gets its first reply again, even if its sender
 **Checked as the server runs:** a captain has at most 200 games, and no save for a deleted account
 removes a finished game that another ringer is in.
 
-**Only tested:** reading notation; which names, titles and targets get 400; that a game gets the
-target that was sent; the wording of `too_short` and `too_long`; scoring; which rows are shown for each
-lead, and the printed sheets; that the list has all of your games; that the hint only gives up where it
-may, which lengths it finds, that it goes on finding them, that its `length` is exact, and how long it
-takes; calls that arrive together; that a deleted account ends up out of every game; that a game with no
-captain goes with its last ringer; and that an accepted call or target survives a crash or a power cut.
+**Only tested:**
+- **Input:** reading notation, and which names, titles and targets get 400.
+- **Replies:** points and winners; whose turn is shown; which rows are shown for each lead; the printed
+  sheets; the wording of `too_short` and `too_long`; and that the list has all of your games.
+- **The hint:** that it only gives up where it may, which lengths it finds, that it goes on finding them,
+  that its `length` is exact, and how long it takes.
+- **Leaving:** that a deleted account ends up out of every game, and that a game with no captain goes
+  with its last ringer.
+- **Saving:** requests that arrive together, and that an accepted call or target survives a crash or a
+  power cut.
+
 The whole server is also compared with a plain model of a small game. Through the built server,
 test/run.stet rings a game of the greatest length on 16 bells and changes its target, test/hints.stet
 asks for the hardest hints and follows them through a peal, and test/leaving.stet deletes the account of
