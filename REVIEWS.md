@@ -38,7 +38,7 @@ in the ticket, README.md, NOTES.md or the store's own documentation.
 6. **Look-alike names are accepted,** such as "аnn" with a Cyrillic "а" beside "ann", and "（departed）"
    with full-width brackets.
 7. **On nine bells or more, the hint often gives up in a game with no target, though it can find a
-   way.** It gave up in 34 of 90 positions on 9 to 14 bells, after up to ten random calls. In all 34 it
+   way.** It gave up in 33 of 90 positions on 9 to 14 bells, after up to ten random calls. In all 33 it
    found a way once the captain had put `{"max": 40000}`. So deleting a target can cost a band its hint.
 8. **A data file that's cut short after a kill opens without the later games.** With half of the file
    gone, the server started with 18 of 50 games, and only logged that it had removed 350 bytes. After a
