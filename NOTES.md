@@ -1,12 +1,5 @@
 # Notes
 
-## Open questions
-- The ticket that lets the captain change the target doesn't mention one that the game has already
-  missed. Rule 10 outranks it there, so such a target gets 409. Is that what's wanted?
-- Should a finished game's target be fixed? Rule 5 is read as covering its calls and rows, and so its
-  points and winners. So the captain may still delete the target, or put one that the game's length
-  meets, and the sheets' "Target" line changes with it.
-
 ## Rules that must always hold
 1. No row appears twice, except for the starting order at the very end.
 2. No bell ever moves more than one place between rows, and every row has every bell once.
@@ -14,7 +7,7 @@
    A call that repeats nothing is never refused as a repeat.
 4. Nobody calls out of turn, and a turn is only played once.
 5. A call that was accepted is never lost, unless the captain takes it back or the game is deleted.
-   Once the bells are home, the composition never changes.
+   Once the bells are home, the game's calls, rows, points and winners never change.
 6. Only a game's captain and its ringers can see it, and only its captain is shown its invitation.
 7. The hint never says `none` when there's a way home of the kind that was asked for. Every way that
    it gives can be rung to the end, and ends within the target.
@@ -46,6 +39,8 @@
   repeats a row whatever is called, the 400 names `notation` and not `target`.
 - A changed target gets 409 `already_longer` if the game is longer than its `max`, and 409
   `already_home` if the bells came home before its `min`. A `max` of just the game's length is accepted.
+- A finished game's target may be deleted, or changed to one that it meets, and the sheets' "Target"
+  line changes with it.
 - A change of target is refused with 404, 403, 400 or 409, in that order. Its 400 names the field as a
   new game's does, as in `target.min`. A body of null gets 400, and doesn't delete the target.
 - A call that reaches `max` exactly without bringing rounds is accepted, and the game is then stuck.
