@@ -346,6 +346,28 @@ test "a take-back that's retried leaves a fresh call alone" with scenarios {
   })
 }
 
+test "a take-back whose row is misplaced or misspelt removes nothing" with scenarios {
+  with_server(() => {
+    ann = sign_up("ann")
+    path = start_game(ann)
+    call_in_turn([ann], path, "plain")
+    before = ann.get(path).body
+    for body in [`{"ends": "999999"}`, `{"ends": "135264"}`] {
+      expect ann.call("DELETE", "{path}/leads/1", body).status() == 400
+    }
+
+    for query in ["end=999999", "ends=135264&end=1"] {
+      refused = ann.delete("{path}/leads/1?{query}")
+      expect refused.status() == 400 and refused.text_at("field") == "end"
+    }
+
+    stale = ann.delete("{path}/leads/1?ends=999999")
+    expect stale.status() == 409 and stale.text_at("error") == "moved_on"
+    expect ann.get(path).body == before
+    expect ann.call("DELETE", "{path}/leads/1?ends=135264", "").status() == 204
+  })
+}
+
 test "a take-back's row is read as a call's is" with scenarios {
   with_server(() => {
     ann = sign_up("ann")
@@ -583,6 +605,42 @@ test "only the captain changes the target, even without a seat" with scenarios {
     expect ann.delete("{path}/seats/1").status() == 204
     expect put_target(ann, path, `{"max":60}`).json_at("target") == `{"min":1,"max":60}`
     expect ann.delete("{path}/target").status() == 204
+  })
+}
+
+test "a misplaced input is refused, changes nothing and gives no game away" with scenarios {
+  with_server(() => {
+    (ann, bo, cy) = (sign_up("ann"), sign_up("bo"), sign_up("cy"))
+    path = start_game(ann, [bo], with_target(new_game("Minor"), `{"max": 720}`))
+    call_in_turn([ann], path, "plain")
+    expect bo.post("{path}/leads?from=999999", `{"call": "plain"}`).status() == 400
+    before = ann.get(path).body
+    for (method, rest, body, field) in [
+      ("POST", "/leads?from=999999", `{"call": "plain"}`, some("from")),
+      ("POST", "/leads?from=135264", "", some("from")),
+      ("GET", "/way-home?cal=bob", "", some("cal")),
+      ("DELETE", "?lead=1", "", some("lead")),
+      ("DELETE", "/seats/1?name=bo", "", some("name")),
+      ("PUT", "/target?min=120", `{"max": 600}`, some("min")),
+      ("PUT", "/target?min=120", "", some("min")),
+      ("GET", "/way-home", `{"call": "bob"}`, none),
+      ("DELETE", "/target", `{"min": 5}`, none),
+    ] {
+      refused = ann.call(method, "{path}{rest}", body)
+      expect refused.status() == 400
+      if field is some(name) { expect refused.text_at("field") == name }
+
+      hidden = cy.call(method, "{path}{rest}", body)
+      missing = cy.call(method, "/games/missing{rest}", body)
+      expect hidden.status() == missing.status() and hidden.body == missing.body
+      if rest.starts_with("/target") {
+        denied = bo.call(method, "{path}{rest}", body)
+        expect denied.status() == 403 and denied.text_at("error") == "not_captain"
+        expect hidden.status() == 404
+      }
+    }
+
+    expect ann.get("{path}?x=1").body == before
   })
 }
 
