@@ -5,7 +5,7 @@ import server/access_test { Customer }
 import server/request_search
 import server/scenarios {
   Reply, TestClient, anonymous, as_user, becomes_true, checkpoint, day, kill, power_loss, start,
-  stored_rows, wait,
+  served_routes, stored_rows, wait,
 }
 import server/two_worlds
 import server/verbs { Verbs }
@@ -641,6 +641,58 @@ test "a misplaced input is refused, changes nothing and gives no game away" with
     }
 
     expect ann.get("{path}?x=1").body == before
+  })
+}
+
+// The query parameter and the body that a route reads. One that isn't listed reads neither.
+table input_of(route: Str) -> (Str, Str) {
+  "POST /games/:id/leads"         => ("", `{"call":"bob"}`)
+  "DELETE /games/:id/leads/:lead" => ("ends=135264", "")
+  "PUT /games/:id/target"         => ("", `{"max":600}`)
+  "GET /games/:id/way-home"       => ("call=bob", "")
+  else                            => ("", "")
+}
+
+// These are names that some route reads, and near misses of those.
+const stray_names: List<Text> = [
+  "ends", "from", "call", "min", "id", "Ends", "calls", "ends[]", "é",
+]
+
+const stray_bodies: List<Text> = [`{"ends":"135264"}`, "\{}", "null", " ", "call=bob"]
+
+// This asks the server for its routes, so it covers any that are added later.
+test "every write to a game, and the way home, goes ahead just when it reads all that was sent"
+    with scenarios {
+  with_server(() => {
+    ann = sign_up("ann")
+    strict = served_routes().filter(((method, pattern)) => {
+      pattern.starts_with("/games/:id") and (method != "GET" or pattern.ends_with("/way-home"))
+    })
+
+    expect strict.size >= 7
+    for (method, pattern) in strict {
+      game = start_game(ann)
+      call_in_turn([ann], game, "plain")
+      before = ann.get(game).body
+      path = pattern.replace("/games/:id", game).replace(":lead", "1").replace(":seat", "1")
+      (query, body) = input_of("{method} {pattern}")
+      for name in stray_names.filter(name => not query.starts_with("{name}=")) {
+        stray = name.percent_encode()
+        for sent in ["{stray}=1&{query}", "{query}&{stray}=", "{query}&{stray}"] {
+          refused = ann.call(method, "{path}?{sent}", body)
+          expect refused.status() == 400 and refused.text_at("field") == name
+        }
+      }
+
+      if body.is_empty() {
+        for stray in stray_bodies {
+          expect ann.call(method, "{path}?{query}", stray).status() == 400
+        }
+      }
+
+      expect ann.get(game).body == before
+      expect ann.call(method, "{path}?{query}", body).status() is 200 | 201 | 204
+    }
   })
 }
 
