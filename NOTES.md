@@ -16,6 +16,7 @@
 10. A game is never longer than its target's `max`, and never comes home before its `min`.
 11. Nobody but its captain ever changes a game's target.
 12. A game's `status` and `choices` always go by the target that it shows.
+13. A write to a game never goes ahead with a query parameter or a body that it ignored.
 
 ## Other rules
 - Rows are numbered from 0, which is the opening rounds. Leads, changes, seats and bells count from 1.
@@ -43,6 +44,8 @@
   line changes with it.
 - A change of target is refused with 404, 403, 400 or 409, in that order. Its 400 names the field as a
   new game's does, as in `target.min`. A body of null gets 400, and doesn't delete the target.
+- The 400 for a query parameter or a body that a route doesn't take comes before 404, 403 and 409,
+  except in a change of target. It names the first such parameter. A body of just spaces isn't empty.
 - A call that reaches `max` exactly without bringing rounds is accepted, and the game is then stuck.
 - `way-home?call=` with an unknown or empty name gets 400 `unknown_call`, even once the bells are home.
 - Turns go in the order that ringers joined. Anyone with the invitation may join until the bells are

@@ -99,6 +99,11 @@ Send `Authorization: Bearer TOKEN` with all but the first.
 | `DELETE /games/:id/seats/:seat` | A ringer leaves, or the captain drops them |
 | `DELETE /games/:id` | The captain deletes the game |
 
+Every write to `/games/:id` or below it, and the way home, refuses what it doesn't read, and then
+changes nothing. A query parameter that the route doesn't take gets 400, with its name in `field`. So a
+call's `from` has to be in its body, and a take-back's `ends` in its query. A body gets 400 on a route
+that takes none, unless it's empty.
+
 A lead has at most 128 changes, and a game at most 40,320, with 16 calls and 32 ringers. A member can
 be captain of 200 games.
 
@@ -213,7 +218,8 @@ the same `idempotency-key` header gets its first reply again, even if its sender
 removes a finished game that another ringer is in.
 
 **Only tested:**
-- **Input:** reading notation, and which names, titles and targets get 400.
+- **Input:** reading notation; which names, titles and targets get 400; and that a write to a game, or
+  the way home, refuses what it doesn't read.
 - **Replies:** points and winners; whose turn is shown; which rows are shown for each lead; the printed
   sheets; the wording of `too_short` and `too_long`; and that the list has all of your games.
 - **The hint:** that it only gives up where it may, which lengths it finds, that it goes on finding them,

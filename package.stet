@@ -10,3 +10,5 @@ limits src/main.stet
   nobody may use saved_state.Tx.skip_proof
   // This hands out the store's Operator, which is only needed to delete a removed member's data.
   only src/accounts may use saved_state.Database.background
+  // This reads a body that no handler asks for, which is only needed to refuse one.
+  only src/bad_input may use http.Request.any_sent

@@ -696,6 +696,19 @@ test "every write to a game, and the way home, goes ahead just when it reads all
   })
 }
 
+test "a body that's sent in chunks is refused just when it isn't empty" with scenarios {
+  (chunks, status) = each(("", 204), ("1\r\nx\r\n", 400))
+  with_server(() => {
+    ann = sign_up("ann")
+    var head =
+      "DELETE {start_game(ann)} HTTP/1.1\r\nhost: localhost\r\ntransfer-encoding: chunked\r\n"
+    for (name, value) in ann.headers { head.add("{name}: {value}\r\n") }
+    scenarios.connect_to("raw", scenarios.port)
+    replies = scenarios.write("raw", "{head}\r\n{chunks}0\r\n\r\n", 1s)
+    expect replies[0].status() == status
+  })
+}
+
 test "a target that the game has already missed is refused" with scenarios {
   (calls, target, code) = each(
     ("plain plain plain", `{"max":35}`, "already_longer"),

@@ -1,10 +1,11 @@
-// The routes for games.
+// The routes for games. Each write to a game, and the hint, refuses any query parameter or body
+// that it doesn't read. Unless it changes the target, it does so before it looks for the game.
 import codec
 import error
 import json { Json }
-import server/http { Created, Reply, Request, Response, SignedIn }
+import server/http { Created, Later, Reply, Request, Response, SignedIn }
 import server/verbs { Verbs }
-import ./bad_input { bad_field, inside_field }
+import ./bad_input { bad_field, inside_field, refuse_body, refuse_query }
 import ./composition { Composition, Refusal }
 import ./game { Denial, Game, Title, denied }
 import ./method { Method, WrittenCall }
@@ -80,6 +81,8 @@ fn join(caller: SignedIn<Text>, request: Request, invitation: Str) -> Response {
 }
 
 fn empty_seat(caller: SignedIn<Text>, request: Request, id: Str, seat: Int) -> Response {
+  refuse_query(request)
+  refuse_body(request)
   database.write(request, caller, (state, tx) => {
     var game = state.game(tx.user_id, id)
     if not 1 <= seat <= game.seats.size { fail error.not_found() }
@@ -93,7 +96,9 @@ fn empty_seat(caller: SignedIn<Text>, request: Request, id: Str, seat: Int) -> R
 // the captain has taken a lead back.
 data Choice is Json { call: Text, from: Text? }
 
-fn play(caller: SignedIn<Text>, request: Request, id: Str, choice: Choice) -> Response {
+fn play(caller: SignedIn<Text>, request: Request, id: Str, body: Later<Choice>) -> Response {
+  refuse_query(request)
+  choice = body.read()
   database.write(request, caller, (state, tx) => {
     var game = state.game(tx.user_id, id)
     composition = game.play(tx.user_id, choice.call, choice.from) catch e {
@@ -126,6 +131,8 @@ data Seen { ends: Text? }
 Seen is http.Query { null_is_none = false }
 
 fn take_back(caller: SignedIn<Text>, request: Request, id: Str, lead: Int, seen: Seen) -> Response {
+  refuse_query(request, except: ["ends"])
+  refuse_body(request)
   database.write(request, caller, (state, tx) => {
     var game = state.game(tx.user_id, id)
     game.take_back(tx.user_id, lead, seen.ends) catch denial { fail denied(denial) }
@@ -134,16 +141,12 @@ fn take_back(caller: SignedIn<Text>, request: Request, id: Str, lead: Int, seen:
   })
 }
 
-// The body is read late, so that anyone but the captain gets 403 or 404 whatever they send.
-fn put_target(
-  caller: SignedIn<Text>,
-  request: Request,
-  id: Str,
-  body: http.Later<Target>,
-) -> Response {
+// These two look at the input late, so anyone but the captain gets 403 or 404 whatever they send.
+fn put_target(caller: SignedIn<Text>, request: Request, id: Str, body: Later<Target>) -> Response {
   database.write(request, caller, (state, tx) => {
     var game = state.game(tx.user_id, id)
     if game.captain != tx.user_id { fail denied(:not_captain) }
+    refuse_query(request)
     target = body.read() catch e { fail inside_field("target", e) }
     check_start(game.method, target)
     game.set_target(tx.user_id, target) catch denial { fail denied(denial) }
@@ -155,6 +158,9 @@ fn put_target(
 fn delete_target(caller: SignedIn<Text>, request: Request, id: Str) -> Response {
   database.write(request, caller, (state, tx) => {
     var game = state.game(tx.user_id, id)
+    if game.captain != tx.user_id { fail denied(:not_captain) }
+    refuse_query(request)
+    refuse_body(request)
     game.set_target(tx.user_id, none) catch denial { fail denied(denial) }
     state.save(id, game)
     http.empty(204)
@@ -162,6 +168,8 @@ fn delete_target(caller: SignedIn<Text>, request: Request, id: Str) -> Response 
 }
 
 fn delete(caller: SignedIn<Text>, request: Request, id: Str) -> Response {
+  refuse_query(request)
+  refuse_body(request)
   database.write(request, caller, (state, tx) => {
     if state.game(tx.user_id, id).captain != tx.user_id { fail denied(:not_captain) }
     state.remove(id)
@@ -187,6 +195,8 @@ data Tried { call: Text? }
 Tried is http.Query { null_is_none = false }
 
 fn hint(caller: SignedIn<Text>, request: Request, id: Str, tried: Tried) -> WayHome {
+  refuse_query(request, except: ["call"])
+  refuse_body(request)
   database.read(request, state => replies.hint(state, caller.id, id, tried.call))
 }
 
