@@ -546,12 +546,7 @@ test "a lower min lets a quarter peal come round in the middle of a lead" with s
     ann = sign_up("ann")
     yorkshire = new_game("Yorkshire", 8, "x38x14x58x16x12x38x14x78,12")
     path = start_game(ann, body: with_target(yorkshire, `{"min":1251,"max":1350}`))
-    calls = "ppppppbppppppbpppppbppppppbppppspbsppps"
-    call_in_turn(
-      [ann],
-      path,
-      calls.replace("p", "plain ").replace("b", "bob ").replace("s", "single "),
-    )
+    call_in_turn([ann], path, spelled("ppppppbppppppbpppppbppppppbppppspbsppps"))
     expect ann.get(path).text_at("status") == "stuck"
 
     _ = put_target(ann, path, `{"min":1250,"max":1350}`)
@@ -765,6 +760,50 @@ test "the hint finds a short way home on many bells" with scenarios {
     length = ann.get(path).int_at("length")
     expect ann.get("{path}/way-home").body
       == "\{\"outcome\":\"found\",\"calls\":[],\"length\":{length}}"
+  })
+}
+
+// Turns the letters p, b and s into the names of their calls.
+fn spelled(letters: Str) -> Text {
+  letters.replace("p", "plain ").replace("b", "bob ").replace("s", "single ")
+}
+
+fn royal() -> Text { new_game("Royal", 10, "x10x10x10x10x10,12") }
+
+test "the hint needs no target to find a way that's more than 12 leads long" with scenarios {
+  set_time_limit(2m)
+  (game, letters) = each(
+    (royal(), "psp"),
+    (with_target(royal(), "\{}"), "psp"),
+    (new_game("Maximus", 12, "x1Tx1Tx1Tx1Tx1Tx1T,12"), "bp"),
+    (new_game("Bristol", 8, "x58x14.58x58.36.14x14.58x14x18,18"), "sbspsbp"),
+  )
+  with_server(() => {
+    ann = sign_up("ann")
+    path = start_game(ann, body: game)
+    call_in_turn([ann], path, spelled(letters))
+    expect ann.get("{path}/way-home").text_at("outcome") == "found"
+    follow_hint(ann, path)
+  })
+}
+
+test "nor does it need one to find such a way for a call that's tried" with scenarios {
+  with_server(() => {
+    ann = sign_up("ann")
+    path = start_game(ann, body: royal())
+    call_in_turn([ann], path, "plain single")
+    hint = ann.get("{path}/way-home?call=plain")
+    expect hint.text_at("outcome") == "found" and hint.text_at("calls.0") == "plain"
+  })
+}
+
+test "with no target, one plain lead is followed by the rest of the plain course" with scenarios {
+  with_server(() => {
+    ann = sign_up("ann")
+    path = start_game(ann)
+    call_in_turn([ann], path, "plain")
+    expect ann.get("{path}/way-home").body
+      == `{"outcome":"found","calls":["plain","plain","plain","plain"],"length":60}`
   })
 }
 
