@@ -3,6 +3,7 @@ import ./method { Method, WrittenCall }
 import ./examples {
   called, grandsire_doubles, plain_bob_doubles, plain_bob_minor, with_bob_and_single,
 }
+import ./rows { Stage }
 import ./target { Target }
 
 expect find(called(plain_bob_minor(), "")) == :found([1, 1, 1])
@@ -190,6 +191,39 @@ test "on any number of bells, the last 12 leads of a composition can be found ag
     expect find(Composition(method, calls[..calls.size - 12])) is :found(_)
     tried += 1
   }
+}
+
+table ManyBells       | stage: Stage | notation: Str {
+  bristol_major       | 8            | "x58x14.58x58.36.14x14.58x14x18,18"
+  plain_bob_royal     | 10           | "x10x10x10x10x10,12"
+  plain_bob_maximus   | 12           | "x1Tx1Tx1Tx1Tx1Tx1T,12"
+  kent_maximus        | 12           | "34x34.1Tx12x1Tx12x1Tx12x1Tx12x1Tx12x1T,1T"
+  little_bob_fourteen | 14           | "x1Bx14,12"
+}
+
+test "a band with no target is shown a way wherever one with a loose target is" (
+  named: ManyBells,
+  choices: [Choice; 8],
+  tried: Choice?,
+) {
+  set_time_limit(5m)
+  method = with_bob_and_single(named.stage, named.notation, "14", "1234")
+  var free = Composition(method)
+  for choice in choices {
+    if not free.touch.is_home() {
+      free.ring(choice) catch _ {}
+    }
+  }
+
+  aimed = Composition(method, free.calls, Target { max: 40_000 })
+  if hint_for(aimed, tried) is :found(_) {
+    expect hint_for(free, tried) is :found(calls)
+      and Composition(method, free.calls + calls).status() == :home
+  }
+}
+
+fn hint_for(composition: Composition, tried: Choice?) -> Hint {
+  if tried is some(call) { find_with(composition, call) } else { find(composition) }
 }
 
 test "a game that's stuck has no way home, however many calls it has" (extra_calls: [Pick; 16]) {
