@@ -47,6 +47,7 @@
 - The 400 for a query parameter or a body that a route doesn't take comes before 404, 403 and 409,
   except in a change of target. It names the first such parameter. A body of just spaces isn't empty.
 - A call that reaches `max` exactly without bringing rounds is accepted, and the game is then stuck.
+- With no target, the hint may give up where `{"max": 40000}` would get `none`.
 - `way-home?call=` with an unknown or empty name gets 400 `unknown_call`, even once the bells are home.
 - Turns go in the order that ringers joined. Anyone with the invitation may join until the bells are
   home. A turn has no time limit, so the captain drops a ringer who has gone quiet.

@@ -127,12 +127,12 @@ With `?call=NAME`, only ways that begin with that call count, and `calls` includ
 With up to two calls besides plain, on any number of bells, it's `found` if there's a way home of 12
 leads or fewer, and `none` if every choice of calls gets stuck within 12 leads. With more calls it's
 only sure of fewer leads, down to 4 with 16 calls. A stuck game always gets `none`. Beyond that it may
-give up, though on up to eight bells it usually finds a way.
+give up, though on up to 12 bells it usually finds a way. With no target, it finds one wherever it would
+with `{"max": 40000}`. A target of 1 to 40,320 rules nothing out, so it gets the same hints as no target.
 
-With a target, it also looks for long ways. Once it has found one, it goes on finding one for as long as
-the band makes the first call of each answer, and the target stays the same. A target of 1 to 40,320
-rules nothing out, so it gets the same hints as no target. This is what to expect with a bob and a
-single:
+With any other target, it looks for a way of that length, however many leads it takes. Once it has found
+one, it goes on finding one for as long as the band makes the first call of each answer, and the target
+stays the same. This is what to expect with a bob and a single:
 
 | Length | The hint |
 |-|-|
@@ -144,10 +144,9 @@ single:
 | Most of the rows on seven bells or more, as in a peal of Triples | Gives up |
 | A length at which the method can never come round | May give up, and not say `none` |
 
-A hint in a real method takes under a second: about a quarter of one to give up in Cambridge Maximus, or
-up to half with a target.
-The longest leads, with calls that replace all of them, take a few seconds. If many slow hints are
-under way at once, the next may get 429.
+A hint in a real method takes under a second, and about half of one to give up in Cambridge on 12 to 16
+bells. The longest leads, with calls that replace all of them, take a few seconds. If many slow hints
+are under way at once, the next may get 429.
 
 ## What's checked
 
@@ -223,7 +222,7 @@ removes a finished game that another ringer is in.
 - **Replies:** points and winners; whose turn is shown; which rows are shown for each lead; the printed
   sheets; the wording of `too_short` and `too_long`; and that the list has all of your games.
 - **The hint:** that it only gives up where it may, which lengths it finds, that it goes on finding them,
-  that its `length` is exact, and how long it takes.
+  that it needs no target to find a way, that its `length` is exact, and how long it takes.
 - **Leaving:** that a deleted account ends up out of every game, and that a game with no captain goes
   with its last ringer.
 - **Saving:** requests that arrive together, and that an accepted call or target survives a crash or a

@@ -35,11 +35,29 @@ pub fn search(composition: Composition) -> Hint {
 
   hint = look(composition, leads_to_try(composition.method.calls.size), starts: none)
   if hint is not :gave_up or composition.target == Target {} { return hint }
+  look_to_the_end(composition)
+}
 
-  // Where a target needs most of the rows that are left, few callings get far.
-  longest = min(composition.target.max, rows.extent(composition.method.stage))
-  room = (longest - composition.length()).ceil_div(composition.method.pattern.size)
+// Does as `search` would, for a game in which that gave up before it had this `max`. The next few
+// leads are slow to try, and would go the same way again unless `max` is among them.
+pub fn search_again(composition: Composition) -> Hint {
+  if room_for_leads(composition) <= max_leads + 1 {
+    search(composition)
+  } else {
+    look_to_the_end(composition)
+  }
+}
+
+// Where a target needs most of the rows that are left, few callings get far.
+fn look_to_the_end(composition: Composition) -> Hint {
+  room = room_for_leads(composition)
   if room <= max_leads_to_the_end { look(composition, room, starts: max_starts) } else { :gave_up }
+}
+
+// Returns how many more leads the game has room to start.
+fn room_for_leads(composition: Composition) -> Int {
+  longest = min(composition.target.max, rows.extent(composition.method.stage))
+  (longest - composition.length()).ceil_div(composition.method.pattern.size)
 }
 
 fn look(composition: Composition, leads: Size, starts: Size?) -> Hint {

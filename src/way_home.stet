@@ -3,7 +3,8 @@
 // The search here is breadth first, so what it finds is short, and on a few bells it sees a long
 // way. But it goes on from each row only by the first route that ends a lead there, which is no
 // good for a target, so composer.stet takes its place in a game that has one. Both stop after a
-// fixed amount of work. So if they find nothing, look_ahead.stet decides.
+// fixed amount of work. So if they find nothing, look_ahead.stet decides. If that gives up too, a
+// game with no target is searched again as if it had a loose one.
 import ./calling { is_way_home }
 import ./composer
 import ./composition { Composition }
@@ -13,6 +14,9 @@ import ./target { Target }
 
 // This is counted in rows. It's enough for every lead of Plain Bob Major with a bob and a single.
 const max_work = 400_000
+
+// A game with no target is shown a way wherever it would be with this one.
+const loose_target = Target { max: 40_000 }
 
 // A lead that the search has reached. It follows the lead at `parent`, or else the composition.
 data Step { parent: Size?, call: Size, ends: Row }
@@ -47,6 +51,12 @@ pub fn find(composition: Composition) -> Hint {
     panic("the way home misses the target")
   }
 
+  if hint is :gave_up
+      and propose_further(composition) is some(calls)
+      and comes_home(composition, calls) {
+    return :found(calls)
+  }
+
   hint
 }
 
@@ -78,6 +88,15 @@ fn propose(composition: Composition) -> List<Size>? {
   if composition.target != Target {} { return composer.search(composition) }
   var search = Search {}
   search.run(composition)
+}
+
+// In a game with no target, returns the way that it would be shown with the loose one. If there's
+// none within that, there may still be one past it.
+fn propose_further(composition: Composition) -> List<Size>? {
+  if composition.target != Target {} or composition.length() >= loose_target.max { return none }
+  aimed = Composition(composition.method, composition.calls, loose_target)
+  if composer.search(aimed) is some(calls) { return calls }
+  if look_ahead.search_again(aimed) is :found(calls) { calls } else { none }
 }
 
 // A search has its own test for repeats, so the game's rules get the last word. Returns false if

@@ -193,6 +193,11 @@ test "on any number of bells, the last 12 leads of a composition can be found ag
   }
 }
 
+test "with no target, a way that's near comes before one that a target would get" {
+  cambridge = with_bob_and_single(12, "x3Tx14x125Tx36x147Tx58x169Tx70x18x9Tx10xET,12", "14", "1234")
+  expect find(called(cambridge, "")) == :found(List.filled(11, 0))
+}
+
 table ManyBells       | stage: Stage | notation: Str {
   bristol_major       | 8            | "x58x14.58x58.36.14x14.58x14x18,18"
   plain_bob_royal     | 10           | "x10x10x10x10x10,12"
@@ -250,4 +255,19 @@ test "a way home may use the last change that a game has room for, and no more" 
   // This would come home after 320 leads.
   too_long = "bsspppbspsssbbbs".repeat(20)
   expect find(called(longest_leads(), too_long[..each(308, 315)])) is :no_way
+}
+
+test "a game with no target isn't held to the loose one" {
+  set_time_limit(2m)
+  var composition = Composition(with_bob_and_single(16, "x1Dx14,12", "14", "1234"))
+  var rng = random.new(1)
+  for length in [39_992, 40_000, 40_008] {
+    while composition.length() < length {
+      expect composition.status() == :ringing
+      composition.ring(rng.below(3)) catch _ {}
+    }
+
+    // There's room for 39 leads or more, which is too far to rule out a way.
+    expect find(composition) is :gave_up
+  }
 }

@@ -80,9 +80,13 @@ fn main() {
   token = api.post_json<Joined>("/join", json.encode(login)).token
   api.auth = web.bearer_from_secret(copy token, url)
 
-  // To give up, the hint has to try everything.
+  // This way is only found once the searches for a near one have run to their limits.
   cambridge = "x3Tx14x125Tx36x147Tx58x169Tx70x18x9Tx10xET,12"
-  lost = ring(api, 12, cambridge, "14", "1234", "pbspppbspsppbbpsppbp")
+  far_out = ring(api, 12, cambridge, "14", "1234", "pbspppbspsppbbpsppbp")
+  check_quick_hint(api, far_out, "found")
+
+  // To give up, the hint has to try everything.
+  lost = ring(api, 16, "x1Dx1Dx1Dx1Dx1Dx1Dx1Dx1D,12", "14", "1234", "bpppspbspbbspsbspbbsbbbsbbbs")
   check_quick_hint(api, lost, "gave_up")
 
   // Rounds can't come at this length, which is past 12 leads, so every search runs to its limit.
