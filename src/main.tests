@@ -881,6 +881,27 @@ test "the composition is printed for the whole band, and for each bell" with sce
   })
 }
 
+test "a call that rounds forestalls is plain in the calling, but not in the game's leads"
+    with scenarios {
+  with_server(() => {
+    ann = sign_up("ann")
+    cambridge = new_game("Cambridge", 6, "x36x14x12x36x14x56,12")
+    printed = ["plain", "single", "bob"].map(last => {
+      path = start_game(ann, body: cambridge)
+      call_in_turn([ann], path, spelled("ppbpppps") + last)
+      game = ann.get(path)
+      expect game.text_at("status") == "home" and game.int_at("length") == 194
+      expect game.int_at("ringers.0.points") == 30 and game.text_at("leads.8.call") == last
+      ann.get("{path}/composition").body
+    })
+
+    calling = printed[2].split_text("\n\n").list()[2].lines()[1..].map(line => line.words().list())
+    expect calling.map(words => words[3]) == spelled("ppbppppsp").words().list()
+    expect calling[8] == ["9", "18", "123456", "plain", "ann"]
+    expect printed.all(sheet => sheet == printed[0])
+  })
+}
+
 test "a finished game can be deleted by its captain, but not changed" with scenarios {
   with_server(() => {
     (ann, bo) = (sign_up("ann"), sign_up("bo"))

@@ -68,6 +68,18 @@ test "a call that rounds forestalls isn't shown among the rows" {
   expect for_one_bell(game, 0).ends_with("5  132  1..  in lead\n6  123  1..  in lead\n")
 }
 
+test "a call whose first change brings rounds is in the calling, and beside that row" {
+  method = Method(5, "3,1.5.1.5.1", [
+    WrittenCall { name: "bob", notation: "3.1" },
+    WrittenCall { name: "late", notation: "5.123" },
+  ])
+  var game = Game("Tuesday", "a", "code", method)
+  for name in ["plain", "bob", "plain", "late"] { _ = game.play("a", name) }
+  sheet = for_every_bell(game, ["ann"])
+  expect sheet.contains("12345  late   ann\n\nThe path of each bell:")
+  expect sheet.ends_with("39  12345  1....  .2...  ..3..  ...4.  ....5  late\n")
+}
+
 test "a target is the third line of both sheets, and changes nothing else" {
   (target, line) = each(
     (Target { min: 1250, max: 1350 }, "Target: 1250 to 1350 changes"),
