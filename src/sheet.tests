@@ -80,6 +80,42 @@ test "a call whose first change brings rounds is in the calling, and beside that
   expect sheet.ends_with("39  12345  1....  .2...  ..3..  ...4.  ....5  late\n")
 }
 
+// These are the last changes of a lead of plain hunt on five bells.
+fn hunting(changes: Int) -> Text {
+  List.filled_by(changes, at => ["1", "5"][(changes - 1 - at) % 2]).join(".")
+}
+
+type Count = Int where 1 <= it <= 12
+type Choice = Int where 0 <= it < 3
+
+// The calls are only plain hunt by other names, so rounds always comes at row 10. That may be
+// before, at or after the first change that the last call replaces.
+test "the calling and the rows both name just the calls that were reached" (
+  sizes: (Count, Count),
+  choices: [Choice; 5],
+) {
+  lead_size = 2 * each(1..=6)
+  replaced = [0, min(sizes.0, lead_size), min(sizes.1, lead_size)]
+  method =
+    examples.with_bob_and_single(5, hunting(lead_size), hunting(replaced[1]), hunting(replaced[2]))
+  var game = Game("Tuesday", "a", "code", method), reached = List<Text>()
+  for at, choice in choices.first_items(10.ceil_div(lead_size)) {
+    name = method.calls[choice].name
+    _ = game.play("a", name)
+    first_replaced = (at + 1) * lead_size - replaced[choice] + 1
+    reached.push(if first_replaced <= 10 { name } else { "plain" })
+
+    [_, _, listed, paths] =
+      for_every_bell(game, ["ann"]).split_text("\n\n").list() else panic("a part is missing")
+    expect listed.lines()[1..].map(line => Text(line.words().list()[3])) == reached
+    expect paths.split_text("-----").list()[1..].map(lead => call_beside(lead)) == reached
+  }
+}
+
+fn call_beside(lead: Str) -> Text {
+  lead.words().first_where(word => word is "bob" | "single") else "plain"
+}
+
 test "a target is the third line of both sheets, and changes nothing else" {
   (target, line) = each(
     (Target { min: 1250, max: 1350 }, "Target: 1250 to 1350 changes"),
