@@ -17,6 +17,7 @@
 11. Nobody but its captain ever changes a game's target.
 12. A game's `status` and `choices` always go by the target that it shows.
 13. A write to a game never goes ahead with a query parameter or a body that it ignored.
+14. A sheet's calling names a call other than plain at just those leads where its rows do.
 
 ## Other rules
 - Rows are numbered from 0, which is the opening rounds. Leads, changes, seats and bells count from 1.

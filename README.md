@@ -55,6 +55,9 @@ That begins with the scores and the calling, and goes on to the rows:
       6  654321  .....1  ....2.  ...3..  ..4...  .5....  6.....
     ...
 
+If rounds comes before the first change that a call replaces, the calling says `plain` for that lead.
+The game's `leads` still shows what the ringer chose.
+
 ## Rules
 
 - **A method** is for 3 to 16 bells, written 1 to 9, 0, E, T and A to D. Its `notation` is place

@@ -70,6 +70,13 @@ pub fn Composition.end_of(self, lead: Size) -> read Row {
   @touch.rows[min((lead + 1) * @method.pattern.size, @length())]
 }
 
+// Returns the call that a lead was rung with. That's plain, whatever was chosen, if rounds came
+// before the first change that the call replaces.
+pub fn Composition.call_rung(self, lead: Size) -> Size {
+  chosen = @calls[lead]
+  if @rows_of(lead).size < @method.first_change_of(chosen) { 0 } else { chosen }
+}
+
 pub fn Composition.points_of(self, lead: Size) -> Points {
   scoring.of_lead(lead + 1, @rows_of(lead))
 }

@@ -95,6 +95,12 @@ pub fn Method.lead(self, call: Size) -> List<Change> {
   @pattern.first_items(@pattern.size - ending.size) + ending
 }
 
+// Returns the first change of a lead that this call replaces, counting from 1. For plain, that's
+// past the end of the lead.
+pub fn Method.first_change_of(self, call: Size) -> Int {
+  @pattern.size - @calls[call].changes.size + 1
+}
+
 // Returns how many changes at the start of a lead are the same whatever is called.
 pub fn Method.changes_before_calls(self) -> Size {
   claim every call in @calls { result + call.changes.size <= @pattern.size }

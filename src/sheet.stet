@@ -59,7 +59,8 @@ fn calling(game: Game, composition: Composition, names: [Text]) -> Text {
   for at, turn in game.turns {
     points = composition.points_of(at).total()
     ends = composition.end_of(at).text()
-    lines.push(["{at + 1}", "{points}", ends, game.method.calls[turn.call].name, names[turn.seat]])
+    call = game.method.calls[composition.call_rung(at)]
+    lines.push(["{at + 1}", "{points}", ends, call.name, names[turn.seat]])
   }
 
   unicode.format_table(lines, [:right, :right])
@@ -76,10 +77,8 @@ fn grid(composition: Composition, draw: fn(Row) -> Text) -> Text {
     text.add("{label}  {row.text()}  {draw(row)}")
     if number > 0 {
       position = method.position(number)
-      call = method.calls[composition.calls[position.lead - 1]]
-      if position.change == method.pattern.size - call.changes.size + 1 {
-        text.add("  {call.name}")
-      }
+      call = composition.calls[position.lead - 1]
+      if position.change == method.first_change_of(call) { text.add("  {method.calls[call].name}") }
     }
 
     text.add("\n")
