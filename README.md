@@ -122,7 +122,7 @@ ringer is still in. Those are kept, with no captain, until their last ringer goe
 |-|-|-|-|
 | `found` | These calls come home within any target, though others may be shorter | A list, which is empty if the bells are home | The changes that the whole game would then have |
 | `none` | No calls, however many, come home within the target or the game's limit | null | null |
-| `gave_up` | The search couldn't tell | null | null |
+| `gave_up` | The search couldn't tell, so there may or may not be a way | null | null |
 
 With `?call=NAME`, only ways that begin with that call count, and `calls` includes it. The outcome is
 `none` if the call would be refused, or the bells are home.
@@ -141,9 +141,10 @@ stays the same. This is what to expect with a bob and a single:
 |-|-|
 | A 720 of Plain Bob Minor; a quarter peal of Grandsire Triples, Plain Bob Major or Yorkshire Major; a peal of Plain Bob Major | Finds it from the opening rounds |
 | A 720 of Cambridge, Kent or London Minor | Finds it, and after the band's own calls usually knows whether it's still possible |
-| A quarter peal on 7 to 12 bells, or a peal on 8 to 12 | Nearly always finds it, even after the band's own calls, unless they've strayed with few leads left |
-| Either of those on 14 bells | Usually finds it |
-| Either of those on 16 bells | Often gives up |
+| A quarter peal on 7 to 11 bells, or a peal on 8 to 12 | Nearly always finds it, even after the band's own calls, unless they've strayed with few leads left |
+| A quarter peal on 12 bells | Usually finds it from the opening rounds, but may give up after just a few of the band's own calls. In Kent Maximus, that has been as often as 7 positions in 30 within eight calls. After 9 to 16 calls, it gives up about half the time in Kent, Cambridge and Yorkshire |
+| A peal on 14 bells | Usually finds it |
+| A quarter peal on 14 or 16 bells, or a peal on 16 | Often gives up |
 | Most of the rows on seven bells or more, as in a peal of Triples | Gives up |
 | A length at which the method can never come round | May give up, and not say `none` |
 

@@ -71,3 +71,9 @@ test "quarter peals and peals are found in other methods, and after the band's o
   )
   expect way_home.find(called(method, each("", "pbppb"), each(quarter_peal, peal))) is :found(_)
 }
+
+test "a quarter peal on 12 bells is found from the start, but may be lost after a few calls" {
+  kent = with_bob_and_single(12, "34x34.1Tx12x1Tx12x1Tx12x1Tx12x1Tx12x1T,1T", "14", "1234")
+  expect way_home.find(called(kent, "", quarter_peal)) is :found(_)
+  expect way_home.find(called(kent, "bbppb", quarter_peal)) is :found(_) | :gave_up
+}
