@@ -80,6 +80,14 @@ The game's `leads` still shows what the ringer chose.
   `max` below the game's length gets 409 `already_longer`, and once the bells are home, a `min` above it
   gets 409 `already_home`.
 
+## Passwords
+
+**A forgotten password is for good.** No route changes or resets one. A login ends after 30 days,
+however much it's used, and a game can outlast that, so every ringer needs to keep their password.
+
+The captain can drop a ringer who is locked out. But nobody else can drop the captain or take their
+place, so a captain who is locked out stops the game at their turn.
+
 ## Routes
 
 Send `Authorization: Bearer TOKEN` with all but the first.
@@ -227,6 +235,7 @@ removes a finished game that another ringer is in.
   sheets; the wording of `too_short` and `too_long`; and that the list has all of your games.
 - **The hint:** that it only gives up where it may, which lengths it finds, that it goes on finding them,
   that it needs no target to find a way, that its `length` is exact, and how long it takes.
+- **Logins:** that one ends after 30 days.
 - **Leaving:** that a deleted account ends up out of every game, and that a game with no captain goes
   with its last ringer.
 - **Saving:** requests that arrive together, and that an accepted call or target survives a crash or a

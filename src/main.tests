@@ -1407,3 +1407,23 @@ test "an old session needs the password to delete the account" with scenarios {
     expect ann.call("DELETE", "/me", `{"password":"ann password"}`).status() == 204
   })
 }
+
+test "a login ends after 30 days, and a game waits for a captain who is locked out" with scenarios {
+  with_server(() => {
+    ann = sign_up("ann")
+    path = start_game(ann)
+    invitation = ann.get(path).text_at("invitation")
+    wait(29 * day)
+    bo = sign_up("bo")
+    expect bo.post("/invitations/{invitation}", "").status() == 200
+    call_in_turn([ann, bo], path, "plain plain")
+
+    wait(day + 1m)
+    expect call(ann, path, "plain").status() == 401
+    expect call(bo, path, "plain").text_at("error") == "not_your_turn"
+    expect bo.delete("{path}/seats/1").text_at("error") == "not_captain"
+
+    login = anonymous().post("/login", "name=ann&password=ann+password", :form)
+    call_in_turn([as_user("ann").with_login(login)], path, "plain")
+  })
+}
