@@ -25,6 +25,10 @@ pub fn yorkshire_major() -> Method {
   with_bob_and_single(8, "x38x14x58x16x12x38x14x78,12", "14", "1234")
 }
 
+// A lead of the greatest length, on 16 bells. A game has room for just 315 of these.
+pub const longest_lead: Text =
+  ["14", "18", "1T", "12"].map(last => "{"x1D".repeat(15)}x{last}").join("")
+
 // Rings one lead for each letter, which is the first letter of its call.
 pub fn called(method: Method, letters: Str, target: Target = Target {}) -> Composition {
   var composition = Composition(method, target: target)

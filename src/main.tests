@@ -91,6 +91,31 @@ test "a method that can't be rung for one lead is refused" with scenarios {
   })
 }
 
+test "a first lead that repeats is the notation's fault, unless the min is past the last row"
+    with scenarios {
+  with_server(() => {
+    ann = sign_up("ann")
+    for (target, field) in [
+      (`{"max": 2}`, "notation"),
+      (`{"min": 720}`, "notation"),
+      (`{"min": 721}`, "target.min"),
+    ] {
+      refused = ann.post("/games", with_target(new_game("Tuesday", 6, "x16.16x"), target))
+      expect refused.status() == 400 and refused.text_at("field") == field
+    }
+  })
+}
+
+test "a space in notation separates changes, and a game needs no calls" with scenarios {
+  with_server(() => {
+    body = `{"title": "Spaced", "bells": 4, "notation": "12 34", "calls": []}`
+    game = sign_up("ann").post("/games", body)
+    expect game.status() == 201 and game.text_at("notation") == "12.34"
+    expect game.int_at("choices.size") == 1 and game.text_at("choices.0.call") == "plain"
+    expect game.text_at("choices.0.ends") == "2143"
+  })
+}
+
 fn try_sign_up(name: Str) -> Reply {
   anonymous().post("/join", json.object().put("name", name).put("password", "a password").finish())
 }
@@ -262,6 +287,26 @@ test "points go to whoever called the lead, and nobody wins before the bells are
     expect game.int_at("ringers.0.points") == 6 + 10 + 18
       and game.json_at("ringers.0.winner") == "true"
     expect game.int_at("ringers.1.points") == 0 + 8 and game.json_at("ringers.1.winner") == "false"
+  })
+}
+
+test "a tie is shared, and a finished game's sheet follows its target" with scenarios {
+  with_server(() => {
+    (ann, bo) = (sign_up("ann"), sign_up("bo"))
+    path = start_game(ann, [bo], new_game("Grandsire", 5, "3,1.5.1.5.1", "3.1", "3.123"))
+    call_in_turn([ann, bo], path, "bob bob")
+    game = ann.get(path)
+    expect game.text_at("status") == "home" and game.int_at("length") == 20
+    for at, name in ["ann", "bo"] {
+      expect game.int_at("ringers.{at}.points") == 4
+      expect game.json_at("ringers.{at}.winner") == "true"
+      expect ann.get("{path}/composition").body.contains(" 4  {name.pad_end(6)}  wins\n")
+    }
+
+    expect ann.put("{path}/target", `{"min": 20, "max": 20}`).status() == 200
+    expect ann.get("{path}/composition").body.lines()[2] == "Target: 20 changes"
+    expect ann.delete("{path}/target").status() == 204
+    expect ann.get("{path}/composition").body.lines()[2] == "Method: 3.1.5.1.5.1.5.1.5.1"
   })
 }
 
@@ -491,6 +536,26 @@ test "a band that reaches its max is stuck, until the captain takes leads back" 
   })
 }
 
+test "a call past the limit is refused in other words if the game has no target" with scenarios {
+  set_time_limit(5m)
+  with_server(() => {
+    ann = sign_up("ann")
+    path = start_game(ann, body: new_game("Longest", 16, examples.longest_lead))
+    call_in_turn([ann], path, spelled("bsspppbspsssbbbs".repeat(20)[..315]))
+
+    past_the_max = "That call would take the game past 40320 changes."
+    for message in ["A game has at most 40320 changes.", past_the_max] {
+      game = ann.get(path)
+      expect game.text_at("status") == "stuck" and game.int_at("length") == 40_320
+      expect game.text_at("choices.0.refusal") == past_the_max
+      refused = call(ann, path, "plain")
+      expect refused.status() == 409 and refused.text_at("error") == "too_long"
+      expect refused.text_at("message") == message
+      expect ann.put("{path}/target", "\{}").status() == 200
+    }
+  })
+}
+
 // Has the captain change the target, and returns the game as it then is.
 fn put_target(captain: TestClient, path: Str, target: Str) -> Reply {
   reply = captain.put("{path}/target", target)
@@ -636,6 +701,28 @@ test "a misplaced input is refused, changes nothing and gives no game away" with
     }
 
     expect ann.get("{path}?x=1").body == before
+  })
+}
+
+test "the first stray parameter is named before any other refusal, except in a change of target"
+    with scenarios {
+  with_server(() => {
+    (ann, bo, cy) = (sign_up("ann"), sign_up("bo"), sign_up("cy"))
+    path = start_game(ann, [bo])
+    call_in_turn([ann], path, "plain")
+    for client in [ann, bo, cy] {
+      for refused in [
+        client.delete("{path}/leads/1?b=1&a=2"),
+        client.delete("{path}?b=1&a=2"),
+        client.post("{path}/leads?b=1", "\{"),
+      ] {
+        expect refused.status() == 400 and refused.text_at("field") == "b"
+      }
+    }
+
+    replies = [ann, bo, cy].map(client => client.delete("{path}/target?b=1&a=2"))
+    expect replies.map(reply => reply.status()) == [400, 403, 404]
+    expect replies[0].text_at("field") == "b"
   })
 }
 
@@ -807,6 +894,26 @@ test "with no target, one plain lead is followed by the rest of the plain course
   })
 }
 
+test "the hint keeps to the ways that it's known to give" with scenarios {
+  set_time_limit(2m)
+  bristol = new_game("Bristol", 8, "x58x14.58x58.36.14x14.58x14x18,18")
+  (game, letters, way, length) = each(
+    (new_game("Major", 8, "x18x18x18x18,12"), "bspbppsbpspb", "pbbppbspbpb", 368),
+    (royal(), "pb", "pbbbbpbpbbbb", 280),
+    (bristol, "sbspsbp", "pbppspppbbpspp", 642),
+    (with_target(bristol, "\{}"), "sbspsbp", "pbppspppbbpspp", 642),
+    (with_target(new_game("Minor"), `{"min":120,"max":240}`), "p", "pbbpppbbp", 120),
+  )
+  with_server(() => {
+    ann = sign_up("ann")
+    path = start_game(ann, body: game)
+    call_in_turn([ann], path, spelled(letters))
+    hint = ann.get("{path}/way-home")
+    expect hint.json_at("calls") == json.encode(spelled(way).words().list())
+    expect hint.int_at("length") == length
+  })
+}
+
 test "the hint's length stops at rounds, even in the middle of a lead" with scenarios {
   with_server(() => {
     ann = sign_up("ann")
@@ -881,6 +988,18 @@ test "the composition is printed for the whole band, and for each bell" with sce
   })
 }
 
+test "the tenth bell is 10 in a path, and 0 on its sheet" with scenarios {
+  with_server(() => {
+    ann = sign_up("ann")
+    path = start_game(ann, body: royal())
+    call_in_turn([ann], path, "bob")
+    sheet = ann.get("{path}/composition/10").body
+    expect sheet.lines().has("The path of bell 0, and the bell that it follows:")
+    expect sheet.ends_with("\n20  1235749608  ........0.  after 6  bob\n")
+    expect ann.get("{path}/composition/11").status() == 404
+  })
+}
+
 test "a call that rounds forestalls is plain in the calling, but not in the game's leads"
     with scenarios {
   with_server(() => {
@@ -928,6 +1047,27 @@ test "a ringer who is dropped loses their turn, their view and their invitation"
     expect bo.get(path).status() == 404 and bo.get("/games").int_at("games.size") == 0
     expect bo.post("/invitations/{invitation}", "").status() == 404
     expect bo.post("/invitations/{ann.get(path).text_at("invitation")}", "").text_at("turn") == "bo"
+  })
+}
+
+test "empty seats keep a newcomer out, and are kept for those who left" with scenarios {
+  set_time_limit(2m)
+  with_server(() => {
+    ann = sign_up("ann")
+    path = start_game(ann)
+    join = "/invitations/{ann.get(path).text_at("invitation")}"
+    others = List.filled_by(31, at => sign_up("ringer-{at + 1}"))
+    for at, ringer in others {
+      expect ringer.post(join, "").status() == 200
+      expect ringer.delete("{path}/seats/{at + 2}").status() == 204
+    }
+
+    refused = sign_up("newcomer").post(join, "")
+    expect refused.status() == 409 and refused.text_at("error") == "band_full"
+    back = others[3].post(join, "")
+    expect back.status() == 200 and back.int_at("ringers.size") == 32
+    expect back.json_at("ringers.4")
+      == `{"seat":5,"name":"ringer-4","has_left":false,"points":0,"winner":false}`
   })
 }
 
