@@ -11,7 +11,7 @@
 import random
 import ./composition { Composition }
 import ./distances { Distances }
-import ./packed { PackedChange }
+import ./packed { PackedChange, PackedMethod }
 import ./target { Target }
 import ./trail { Progress, Trail }
 
@@ -24,12 +24,10 @@ const work_per_attempt = 125_000
 // the fewest rows, but an attempt that keeps to them tries few ways of starting.
 const chances_of_any_order: List<F64> = [0.0, 0.08, 0.3, 0.9]
 
-// Every lead begins with `stem`, and each call then has an ending.
 type Composer {
   target: Target,
   lead_size: Int,
-  stem: List<PackedChange>,
-  endings: List<List<PackedChange>>,
+  method: PackedMethod,
   distances: Distances,
   trail: Trail,
   work_left: Int = 0,
@@ -42,15 +40,10 @@ pub fn search(composition: Composition) -> List<Size>? {
   require not composition.touch.is_home()
 
   (method, target) = (composition.method, composition.target)
-  fork = method.changes_before_calls()
   var composer = Composer {
     target,
     lead_size: method.pattern.size,
-    stem: packed.of_changes(method.pattern[..fork]),
-    endings: List.filled_by(
-      method.calls.size,
-      call => packed.of_changes(method.lead(call)[fork..]),
-    ),
+    method: packed.of_method(method),
     distances: Distances(method, target),
     trail: Trail(composition.touch),
   }
@@ -72,7 +65,7 @@ fn Composer.attempt(edit self, most_leads: Int) -> List<Size>? {
   @work_left = work_per_attempt
   while @work_left > 0 {
     if progress is :rung and @trail.length() + @distances.at_least(@trail.last_row()) <= longest {
-      match @ring(@stem) {
+      match @ring(@method.stem) {
         :refused => {}
         :home => return calls + [0]
         :rung => for call in reverse @best_first(most_leads) {
@@ -85,7 +78,7 @@ fn Composer.attempt(edit self, most_leads: Int) -> List<Size>? {
     @trail.truncate(branch.rows)
     calls.truncate(branch.calls_before)
     calls.push(branch.call)
-    progress = @ring(@endings[branch.call])
+    progress = @ring(@method.endings[branch.call])
     if progress is :home { return calls }
   }
 
@@ -102,7 +95,7 @@ fn Composer.ring(edit self, changes: [PackedChange]) -> Progress {
 // Returns the calls in the order that this attempt tries them, once a lead's stem has been rung.
 fn Composer.best_first(self, attempt: Int) -> List<Size> {
   row = @trail.last_row()
-  var calls = List.filled_by(@endings.size, call => Size(call))
+  var calls = List.filled_by(@method.endings.size, call => Size(call))
   var rng = random.new(i128(row.bits) + attempt)
   styles = chances_of_any_order.size
   first_shuffled = if rng.chance(chances_of_any_order[attempt % styles]) { 0 } else { 1 }
@@ -111,7 +104,7 @@ fn Composer.best_first(self, attempt: Int) -> List<Size> {
   // On many bells, a way that strays far is unlikely to get back, so half of the attempts keep
   // near.
   if (attempt / styles) % 2 == 1 {
-    calls.sort_by(call => not @distances.is_near(row.after_all(@endings[call])))
+    calls.sort_by(call => not @distances.is_near(row.after_all(@method.endings[call])))
   }
 
   calls

@@ -3,7 +3,7 @@
 import ./calling { is_way_home, with_lead }
 import ./composition { Composition }
 import ./method { Method }
-import ./packed { PackedChange, PackedRow, changes_stand_for }
+import ./packed { PackedMethod, PackedRow }
 import ./rows { Row }
 import ./target { Target }
 import ./trail { Trail, extended, is_under_way, progress, stand_for }
@@ -73,7 +73,7 @@ fn look(composition: Composition, leads: Size, starts: Size?) -> Hint {
   search.starts_left = starts
   prove every calls: List<Size> {
     if is_way_home(method, target, composition.touch.rows, calls) {
-      gets_home(search.target, search.stem, search.endings, search.trail.rows.keys(), calls)
+      gets_home(search.target, search.method, search.trail.rows.keys(), calls)
     }
   } by {
     if is_way_home(method, target, composition.touch.rows, calls) {
@@ -85,12 +85,9 @@ fn look(composition: Composition, leads: Size, starts: Size?) -> Hint {
   if search.can_go_further { :gave_up } else { :no_way }
 }
 
-// Every lead begins with `stem`, so that's rung once for all the calls. Each call then has an
-// ending.
 type Search {
   target: Target,
-  stem: List<PackedChange>,
-  endings: List<List<PackedChange>>,
+  method: PackedMethod,
   trail: Trail,
   starts_left: Size? = none,  // There's no limit if this is none.
   can_go_further: Bool = false,
@@ -98,18 +95,12 @@ type Search {
 
 fn Search.new(composition: Composition) -> Search {
   require not composition.touch.is_home()
-  claim result.is_for(composition.method) and result.target == composition.target
+  claim result.method.stands_for(composition.method) and result.target == composition.target
   claim stand_for(result.trail.rows.keys(), composition.touch.rows)
 
-  method = composition.method
-  fork = method.changes_before_calls()
   Search {
     target: composition.target,
-    stem: packed.of_changes(method.pattern[..fork]),
-    endings: List.filled_by(
-      method.calls.size,
-      call => packed.of_changes(method.lead(call)[fork..]),
-    ),
+    method: packed.of_method(composition.method),
     trail: Trail(composition.touch),
   }
 }
@@ -118,22 +109,23 @@ fn Search.new(composition: Composition) -> Search {
 // caller to take off.
 fn Search.explore(edit self, leads_left: Size) -> List<Size>? {
   spec start = (old @trail).rows.keys()
-  claim identical(@stem, old @stem) and identical(@endings, old @endings) and @target == old @target
+  claim identical(@method, old @method) and @target == old @target
   claim @trail.rows.size >= start.size and @trail.rows.keys()[..start.size] == start
   claim if old @can_go_further { @can_go_further }
   claim terminates
   claim if result is none and not @can_go_further {
-    every calls: List<Size> { not gets_home(@target, @stem, @endings, start, calls) }
+    every calls: List<Size> { not gets_home(@target, @method, start, calls) }
   }
 
-  prove every ending in @endings {
-    extended(start, @stem + ending) == extended(extended(start, @stem), ending)
-      and progress(@target, start, @stem + ending) == match progress(@target, start, @stem) {
-        :rung => progress(@target, extended(start, @stem), ending)
-        ended => ended
-      }
+  prove every ending in @method.endings {
+    extended(start, @method.stem + ending) == extended(extended(start, @method.stem), ending)
+      and progress(@target, start, @method.stem + ending)
+        == match progress(@target, start, @method.stem) {
+          :rung => progress(@target, extended(start, @method.stem), ending)
+          ended => ended
+        }
   } by {
-    trail.in_two_parts(@target, start, @stem, ending)
+    trail.in_two_parts(@target, start, @method.stem, ending)
   }
 
   if leads_left == 0 and @can_go_further { return none }
@@ -146,22 +138,20 @@ fn Search.explore(edit self, leads_left: Size) -> List<Size>? {
     @starts_left = left - 1
   }
 
-  match @trail.ring(@target, @stem) {
+  match @trail.ring(@target, @method.stem) {
     :refused => return none
     :home => return [0]
     :rung => {}
   }
 
   fork = @trail.rows.size
-  for call in 0..@endings.size {
-    invariant @trail.rows.keys() == extended(start, @stem)
+  for call in 0..@method.endings.size {
+    invariant @trail.rows.keys() == extended(start, @method.stem)
     invariant @can_go_further or every calls: List<Size> {
-      if calls.size > 0 and calls[0] < call {
-        not gets_home(@target, @stem, @endings, start, calls)
-      }
+      if calls.size > 0 and calls[0] < call { not gets_home(@target, @method, start, calls) }
     }
 
-    match @trail.ring(@target, @endings[call]) {
+    match @trail.ring(@target, @method.endings[call]) {
       :refused => {}
       :home => return [call]
       :rung if leads_left == 0 => @can_go_further = true
@@ -176,25 +166,14 @@ fn Search.explore(edit self, leads_left: Size) -> List<Size>? {
 }
 
 // These calls bring a trail home, or the first few of them do.
-spec fn gets_home(
-  target: Target,
-  stem: [PackedChange],
-  endings: [List<PackedChange>],
-  rows: [PackedRow],
-  calls: [Size],
-) -> Bool {
-  if calls.size == 0 or calls[0] >= endings.size { return false }
-  lead = stem + endings[calls[0]]
+spec fn gets_home(target: Target, method: PackedMethod, rows: [PackedRow], calls: [Size]) -> Bool {
+  if calls.size == 0 or calls[0] >= method.endings.size { return false }
+  lead = method.stem + method.endings[calls[0]]
   match progress(target, rows, lead) {
     :refused => false
     :home => true
-    :rung => gets_home(target, stem, endings, extended(rows, lead), calls[1..])
+    :rung => gets_home(target, method, extended(rows, lead), calls[1..])
   }
-}
-
-spec fn Search.is_for(self, method: Method) -> Bool {
-  @endings.size == method.calls.size
-    and every call, ending in @endings { changes_stand_for(@stem + ending, method.lead(call)) }
 }
 
 // Every way home in the game is one for the search too.
@@ -205,11 +184,11 @@ proof fn misses_no_way(
   so_far: [Row],
   calls: [Size],
 ) {
-  require search.is_for(method) and stand_for(rows, so_far) and is_under_way(so_far)
+  require search.method.stands_for(method) and stand_for(rows, so_far) and is_under_way(so_far)
   require so_far[0].bells.size == method.stage and is_way_home(method, search.target, so_far, calls)
-  claim gets_home(search.target, search.stem, search.endings, rows, calls)
+  claim gets_home(search.target, search.method, rows, calls)
 
-  lead = search.stem + search.endings[calls[0]]
+  lead = search.method.stem + search.method.endings[calls[0]]
   trail.keeps_up(search.target, rows, lead, so_far, method.lead(calls[0]))
   if progress(search.target, rows, lead) is :rung {
     misses_no_way(

@@ -1,11 +1,16 @@
 // Rows as single numbers, for a search that has to ring millions of them. Each place has four bits,
 // and the front of the row is lowest.
+import ./method { Method }
 import ./rows { Change, Row }
 
 pub data PackedRow { bits: u64 }
 
 // A change has all four bits set in the first place of each pair that swaps.
 pub data PackedChange { bits: u64 }
+
+// Every lead begins with `stem`, so a search rings that once for all the calls. Each call then has
+// an ending.
+pub data PackedMethod { stem: List<PackedChange>, endings: List<List<PackedChange>> }
 
 spec fn at_place(bits: u64, place: Int) -> u64 {
   if 0 <= place < 16 { (bits >> (4 * place)) & 15 } else { 0 }
@@ -24,6 +29,21 @@ pub spec fn PackedChange.stands_for(self, change: Change) -> Bool {
 
 pub spec fn changes_stand_for(steps: [PackedChange], changes: [Change]) -> Bool {
   steps.size == changes.size and every at, change in changes { steps[at].stands_for(change) }
+}
+
+pub spec fn PackedMethod.stands_for(self, method: Method) -> Bool {
+  @endings.size == method.calls.size
+    and every call, ending in @endings { changes_stand_for(@stem + ending, method.lead(call)) }
+}
+
+pub fn of_method(method: Method) -> PackedMethod {
+  claim result.stands_for(method)
+
+  fork = method.changes_before_calls()
+  PackedMethod {
+    stem: of_changes(method.pattern[..fork]),
+    endings: List.filled_by(method.calls.size, call => of_changes(method.lead(call)[fork..])),
+  }
 }
 
 pub fn of_row(row: Row) -> PackedRow {
