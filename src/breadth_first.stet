@@ -17,8 +17,9 @@ type Tree {
   steps_ringing: Map<Row, List<Size>> = Map(),
 }
 
+// Returns the first way that it comes to, unless that misses the target.
 pub fn search(composition: Composition) -> List<Size>? {
-  (method, touch) = (composition.method, composition.touch)
+  (method, target, touch) = (composition.method, composition.target, composition.touch)
   leads = List.filled_by(method.calls.size, call => method.lead(call))
   var tree = Tree {}, parent: Size? = none, next = 0, work = 0
   while work < max_work {
@@ -30,7 +31,12 @@ pub fn search(composition: Composition) -> List<Size>? {
     for call, changes in leads {
       work += changes.size
       lead = tree.true_lead(composition, on_route, start, changes) else continue
-      if lead.last() == touch.rows[0] { return route.map(at => tree.steps[at].call) + [call] }
+      if lead.last() == touch.rows[0] {
+        length = composition.length() + route.size * method.pattern.size + lead.size
+        if not target.min <= length <= target.max { return none }
+        return route.map(at => tree.steps[at].call) + [call]
+      }
+
       tree.add(parent, call, lead)
     }
 

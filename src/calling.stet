@@ -1,6 +1,6 @@
 // What a list of calls means: the rows that it gives, and whether it may be rung. Only claims use
 // these definitions, so they're slow and plain, and a composition is proved to agree with them.
-import ./composition { Status }
+import ./composition { Composition, Status }
 import ./method { Method }
 import ./rows { Row, is_rounds }
 import ./target { Target }
@@ -50,6 +50,13 @@ pub spec fn is_way_home(method: Method, target: Target, so_far: [Row], calls: [S
   call = calls.first() else return ends_in_rounds(so_far)
   can_follow(method, target, so_far, call)
     and is_way_home(method, target, with_lead(method, so_far, call), calls[1..])
+}
+
+// No calls come home from here, however many there are.
+pub spec fn has_no_way_home(composition: Composition) -> Bool {
+  every calls: List<Size> {
+    not is_way_home(composition.method, composition.target, composition.touch.rows, calls)
+  }
 }
 
 pub proof fn way_ends_in_rounds(method: Method, target: Target, made: [Size], way: [Size]) {

@@ -1,6 +1,6 @@
-// Tries every choice of calls for the next few leads. So it misses no way home that's as near as
-// that, and can tell when there's none at all. With a target, it often sees further.
-import ./calling { is_way_home, with_lead }
+// Tries every choice of calls, for the next few leads or to the end of the game. So it misses no
+// way home that's as near as that, and can tell when there's none at all.
+import ./calling { has_no_way_home, is_way_home, with_lead }
 import ./composition { Composition }
 import ./method { Method }
 import ./packed { PackedMethod, PackedRow }
@@ -9,11 +9,11 @@ import ./target { Target }
 import ./trail { Trail, extended, is_under_way, progress, stand_for }
 import ./way_home { Hint }
 
-// This is how far it looks with up to two calls besides plain.
+// This is how many of the next leads it tries, with up to two calls besides plain.
 const max_leads = 12
 
-// With a target, it also tries to see to the end of a game that has room for no more leads than
-// this. It then gives up after starting `max_starts` leads.
+// It only tries to see to the end of a game that has room for no more leads than this. It then
+// gives up after starting `max_starts` leads.
 const max_leads_to_the_end = 128
 const max_starts = 100_000
 
@@ -25,33 +25,25 @@ fn leads_to_try(calls: Int) -> Int {
   leads
 }
 
-pub fn search(composition: Composition) -> Hint {
+pub fn search_next_leads(composition: Composition) -> Hint {
   require not composition.touch.is_home()
-  claim if result is :no_way {
-    every calls: List<Size> {
-      not is_way_home(composition.method, composition.target, composition.touch.rows, calls)
-    }
-  }
+  claim if result is :no_way { has_no_way_home(composition) }
 
-  hint = look(composition, leads_to_try(composition.method.calls.size), starts: none)
-  if hint is not :gave_up or composition.target == Target {} { return hint }
-  look_to_the_end(composition)
-}
-
-// Does as `search` would, for a game in which that gave up before it had this `max`. The next few
-// leads are slow to try, and would go the same way again unless `max` is among them.
-pub fn search_again(composition: Composition) -> Hint {
-  if room_for_leads(composition) <= max_leads + 1 {
-    search(composition)
-  } else {
-    look_to_the_end(composition)
-  }
+  look(composition, leads_to_try(composition.method.calls.size), starts: none)
 }
 
 // Where a target needs most of the rows that are left, few callings get far.
-fn look_to_the_end(composition: Composition) -> Hint {
+pub fn search_to_the_end(composition: Composition) -> Hint {
+  require not composition.touch.is_home()
+  claim if result is :no_way { has_no_way_home(composition) }
+
   room = room_for_leads(composition)
   if room <= max_leads_to_the_end { look(composition, room, starts: max_starts) } else { :gave_up }
+}
+
+// Returns whether `search_next_leads` may reach the greatest length that the game can have.
+pub fn ends_in_next_leads(composition: Composition) -> Bool {
+  room_for_leads(composition) <= max_leads + 1
 }
 
 // Returns how many more leads the game has room to start.
@@ -62,11 +54,7 @@ fn room_for_leads(composition: Composition) -> Int {
 
 fn look(composition: Composition, leads: Size, starts: Size?) -> Hint {
   require not composition.touch.is_home()
-  claim if result is :no_way {
-    every calls: List<Size> {
-      not is_way_home(composition.method, composition.target, composition.touch.rows, calls)
-    }
-  }
+  claim if result is :no_way { has_no_way_home(composition) }
 
   (method, target) = (composition.method, composition.target)
   var search = Search(composition)

@@ -1,16 +1,15 @@
-// A hint for a band that has lost its way: calls that would bring the bells home from here.
-//
-// It begins with breadth_first.stet, or with composer.stet in a game that has a target. Both stop
-// after a fixed amount of work. So if they find nothing, look_ahead.stet decides. If that gives up
-// too, a game with no target is searched again as if it had a loose one.
+// A hint for a band that has lost its way: calls that would bring the bells home from here. No one
+// search suits every game, so `search` tries several in turn.
 import ./breadth_first
-import ./calling { is_way_home }
+import ./calling { has_no_way_home, is_way_home }
 import ./composer
 import ./composition { Composition }
 import ./look_ahead
 import ./target { Target }
 
-// A game with no target is shown a way wherever it would be with this one.
+// README.md promises that a game with no target is shown a way wherever it would be with this one.
+// The number is just a round one below 40,320, which would count as no target. But what a search
+// finds can depend on the exact `max`, so no other is sure to keep that promise.
 const loose_target = Target { max: 40_000 }
 
 // `found` has positions in the method's calls, which are none at all if the bells are home already.
@@ -21,27 +20,11 @@ pub fn find(composition: Composition) -> Hint {
     is_way_home(composition.method, composition.target, composition.touch.rows, calls)
   }
 
-  // No calls come home from here, however many there are.
-  claim if result is :no_way {
-    every calls: List<Size> {
-      not is_way_home(composition.method, composition.target, composition.touch.rows, calls)
-    }
-  }
+  claim if result is :no_way { has_no_way_home(composition) }
 
   if composition.touch.is_home() { return :found([]) }
-  if propose(composition) is some(calls) and comes_home(composition, calls) { return :found(calls) }
-
-  hint = look_ahead.search(composition)
-  if hint is :found(calls) and not comes_home(composition, calls) {
-    panic("the way home misses the target")
-  }
-
-  if hint is :gave_up
-      and propose_further(composition) is some(calls)
-      and comes_home(composition, calls) {
-    return :found(calls)
-  }
-
+  hint = search(composition)
+  if hint is :found(calls) { check_way_home(composition, calls) }
   hint
 }
 
@@ -69,38 +52,72 @@ pub fn find_with(composition: Composition, call: Size) -> Hint {
   }
 }
 
-fn propose(composition: Composition) -> List<Size>? {
-  if composition.target != Target {} { return composer.search(composition) }
-  breadth_first.search(composition)
-}
+// The first two are quick to find a way, but only the last two can tell that there's none.
+type Strategy =
+  | breadth_first  // Finds a short way, of no particular length.
+  | composer       // Finds a way within a target, however far off.
+  | next_leads     // Tries every choice of calls for the next few leads.
+  | to_the_end     // Tries every choice of calls, if the game has little room left.
 
-// In a game with no target, returns the way that it would be shown with the loose one. If there's
-// none within that, there may still be one past it.
-fn propose_further(composition: Composition) -> List<Size>? {
-  if composition.target != Target {} or composition.length() >= loose_target.max { return none }
-  aimed = Composition(composition.method, composition.calls, loose_target)
-  if composer.search(aimed) is some(calls) { return calls }
-  if look_ahead.search_again(aimed) is :found(calls) { calls } else { none }
-}
+// This is the whole plan: which searches run, and in what order.
+fn search(composition: Composition) -> Hint {
+  require not composition.touch.is_home()
+  claim if result is :no_way { has_no_way_home(composition) }
 
-// A search has its own test for repeats, so the game's rules get the last word. Returns false if
-// the calls would make the game too long or too short.
-fn comes_home(composition: Composition, calls: [Size]) -> Bool {
-  claim if result {
-    is_way_home(composition.method, composition.target, composition.touch.rows, calls)
+  if composition.target != Target {} {
+    return first_answer(composition, [:composer, :next_leads, :to_the_end])
   }
+
+  hint = first_answer(composition, [:breadth_first, :next_leads])
+  if hint is not :gave_up or composition.length() >= loose_target.max { return hint }
+
+  // Search as a game with the loose target would. The next leads are slow to try, and would go as
+  // they just did unless the game would end among them.
+  loose = Composition(composition.method, composition.calls, loose_target)
+  further = if look_ahead.ends_in_next_leads(loose) {
+    first_answer(loose, [:composer, :next_leads, :to_the_end])
+  } else {
+    first_answer(loose, [:composer, :to_the_end])
+  }
+
+  // If there's no way within the loose target, there may still be one past it.
+  if further is :no_way { :gave_up } else { further }
+}
+
+// Tries each strategy in turn, until one doesn't give up.
+fn first_answer(composition: Composition, strategies: [Strategy]) -> Hint {
+  require not composition.touch.is_home()
+  claim if result is :no_way { has_no_way_home(composition) }
+
+  for strategy in strategies {
+    hint = match strategy {
+      :breadth_first => found_or_gave_up(breadth_first.search(composition))
+      :composer => found_or_gave_up(composer.search(composition))
+      :next_leads => look_ahead.search_next_leads(composition)
+      :to_the_end => look_ahead.search_to_the_end(composition)
+    }
+
+    if hint is not :gave_up { return hint }
+  }
+
+  :gave_up
+}
+
+fn found_or_gave_up(way: List<Size>?) -> Hint {
+  if way is some(calls) { :found(calls) } else { :gave_up }
+}
+
+// A search has its own tests for repeats and for the target, so the game's rules get the last word.
+fn check_way_home(composition: Composition, calls: [Size]) {
+  claim is_way_home(composition.method, composition.target, composition.touch.rows, calls)
 
   var finished = copy composition
   for at, call in calls {
     invariant is_way_home(composition.method, composition.target, composition.touch.rows, calls)
       == is_way_home(composition.method, composition.target, finished.touch.rows, calls[at..])
 
-    finished.ring(call) catch refusal {
-      if refusal is :too_long | :too_short(_) { return false }
-      panic("the way home repeats a row")
-    }
+    finished.ring(call) catch _ { panic("the way home repeats a row, or misses the target") }
   }
 
   if not finished.touch.is_home() { panic("the way home doesn't end in rounds") }
-  true
 }
