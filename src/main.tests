@@ -4,62 +4,18 @@ import tasks
 import server/access_test { Customer }
 import server/request_search
 import server/scenarios {
-  Reply, TestClient, anonymous, as_user, becomes_true, checkpoint, day, kill, power_loss, start,
-  served_routes, stored_rows, wait,
+  Reply, TestClient, anonymous, as_user, becomes_true, checkpoint, day, kill, power_loss,
+  served_routes, start, stored_rows, wait,
 }
 import server/two_worlds
 import server/verbs { Verbs }
 import ./examples
 import ./game { Game }
-import ./method { WrittenCall }
 import ./model { Band, Call, Member, small_game }
 import ./target { Target }
-
-fn with_server(scenario: fn()) { scenarios.run(main, scenario) }
-
-fn sign_up(name: Str) -> TestClient {
-  as_user(name).with_login(anonymous().post("/join", "name={name}&password={name}+password", :form))
-}
-
-// The body of a request for a game, which by default is of Plain Bob Minor.
-fn new_game(
-  title: Str,
-  bells: Int = 6,
-  notation: Str = "x16x16x16,12",
-  bob: Str = "14",
-  single: Str = "1234",
-) -> Text {
-  calls = [
-    WrittenCall { name: "bob", notation: bob },
-    WrittenCall { name: "single", notation: single },
-  ]
-  json.object()
-    .put("title", title)
-    .put("bells", bells)
-    .put("notation", notation)
-    .put("calls", calls)
-    .finish()
-}
-
-// Starts a game, has the others join it in order, and returns its path.
-fn start_game(captain: TestClient, others: [TestClient] = [], body: Text? = none) -> Text {
-  game = captain.post("/games", body else new_game("{captain.name}'s game"))
-  for ringer in others {
-    expect ringer.post("/invitations/{game.text_at("invitation")}", "").status() == 200
-  }
-
-  "/games/{game.text_at("id")}"
-}
-
-fn call(ringer: TestClient, path: Str, name: Str) -> Reply {
-  ringer.post("{path}/leads", json.object().put("call", name).finish())
-}
-
-// The band makes these calls in turn, starting with its first ringer.
-fn call_in_turn(band: [TestClient], path: Str, names: Str) {
-  for at, name in names.words().list() {
-    expect call(band[at % band.size], path, name).status() == 201
-  }
+import ./scenes/helpers {
+  call, call_in_turn, delete_account, doubles, follow_hint, new_game, no_way, royal, sign_up,
+  spelled, start_game, touch_of_108, with_server, with_target,
 }
 
 test "a game survives a crash" with scenarios {
@@ -429,10 +385,6 @@ test "a take-back's row is read as a call's is" with scenarios {
     expect ann.delete("{path}/leads/1?ends=13527496e8t0").status() == 204
   })
 }
-
-fn doubles() -> Text { new_game("Doubles", 5, "5.1.5.1.5,125", "145", "123") }
-
-fn with_target(game: Str, target: Str) -> Text { "{game.trim_suffix("}")},\"target\":{target}}" }
 
 test "a target is shown with both of its numbers" with scenarios {
   (sent, shown) = each(
@@ -811,19 +763,6 @@ test "a target that the game has already missed is refused" with scenarios {
   })
 }
 
-const no_way = `{"outcome":"none","calls":null,"length":null}`
-
-fn follow_hint(ringer: TestClient, path: Str) {
-  hint = ringer.get("{path}/way-home")
-  for at in 0..hint.int_at("calls.size") {
-    call_in_turn([ringer], path, hint.text_at("calls.{at}"))
-  }
-
-  game = ringer.get(path)
-  expect hint.text_at("outcome") == "found" and game.text_at("status") == "home"
-  expect hint.int_at("length") == game.int_at("length")
-}
-
 test "a band that follows the hint comes home" with scenarios {
   with_server(() => {
     ann = sign_up("ann")
@@ -849,13 +788,6 @@ test "the hint finds a short way home on many bells" with scenarios {
       == "\{\"outcome\":\"found\",\"calls\":[],\"length\":{length}}"
   })
 }
-
-// Turns the letters p, b and s into the names of their calls.
-fn spelled(letters: Str) -> Text {
-  letters.replace("p", "plain ").replace("b", "bob ").replace("s", "single ")
-}
-
-fn royal() -> Text { new_game("Royal", 10, "x10x10x10x10x10,12") }
 
 test "the hint needs no target to find a way that's more than 12 leads long" with scenarios {
   set_time_limit(2m)
@@ -1085,14 +1017,6 @@ test "a game goes on when a ringer deletes their account, and ends when its capt
     expect becomes_true(1m, () => cy.get(path).status() == 404)
   })
 }
-
-// Waits for the server to take a deleted account out of its games.
-fn delete_account(member: TestClient) {
-  expect member.delete("/me").status() == 204
-  wait(1m)
-}
-
-const touch_of_108 = "plain bob bob plain bob bob plain bob bob"
 
 test "a finished game outlasts its captain's account, until its last ringer goes" with scenarios {
   with_server(() => {
