@@ -10,6 +10,10 @@ pub fn sign_up(name: Str) -> TestClient {
   as_user(name).with_login(anonymous().post("/join", "name={name}&password={name}+password", :form))
 }
 
+pub fn try_sign_up(name: Str) -> Reply {
+  anonymous().post("/join", json.object().put("name", name).put("password", "a password").finish())
+}
+
 // Waits for the server to take a deleted account out of its games.
 pub fn delete_account(member: TestClient) {
   expect member.delete("/me").status() == 204
