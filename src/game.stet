@@ -1,6 +1,7 @@
 // One game: who is playing it, and what they have called.
 import error
 import server/store
+import ./bad_input { bad_field }
 import ./calling { can_be_rung, can_follow, ends_in_rounds, rows_for, status_after, with_lead }
 import ./composition { Composition, Refusal, Status, is_reason }
 import ./method { Method }
@@ -81,6 +82,21 @@ pub table Denial | status: u16 | message: Literal {
 
 pub fn denied(denial: Denial) -> error.Error {
   error.new(denial.status, "{denial.message}", code: "{denial}")
+}
+
+// Fails with a 400 if a new game can't have this method and target.
+pub fn check_start(method: Method, target: Target) {
+  if target.min > rows.extent(method.stage) {
+    fail bad_field("target.min", "must be at most {rows.extent(method.stage)} on this many bells")
+  }
+
+  if Composition(method).status() is :stuck {
+    fail bad_field("notation", "repeats a row in its first lead, whatever is called")
+  }
+
+  if Composition(method, target: target).status() is :stuck {
+    fail bad_field("target", "rules out every first call")
+  }
 }
 
 // The captain has the first seat. Whoever is told `invitation` may take the next.

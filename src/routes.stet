@@ -5,14 +5,14 @@ import error
 import json { Json }
 import server/http { Created, Later, Reply, Request, Response, SignedIn }
 import server/verbs { Verbs }
-import ./bad_input { bad_field, inside_field, refuse_body, refuse_query }
-import ./composition { Composition, Refusal }
-import ./game { Denial, Game, Title, denied }
+import ./bad_input { inside_field, refuse_body, refuse_query }
+import ./composition { Refusal }
+import ./game { Denial, Game, Title, check_start, denied }
 import ./method { Method, WrittenCall }
 import ./replies { GameList, WayHome }
 import ./rows { Stage }
 import ./state { database }
-import ./target { Target, max_length }
+import ./target { Target }
 import ./views { GameView }
 
 pub fn add_routes(edit router: http.Router<Text>) {
@@ -51,21 +51,6 @@ fn create(caller: SignedIn<Text>, request: Request, new: NewGame) -> Response {
     state.add(id, game)
     Created(views.of_game(tx.members, tx.user_id, id, game)).respond()
   })
-}
-
-// Fails with a 400 if a new game can't have this method and target.
-fn check_start(method: Method, target: Target) {
-  if target.min > rows.extent(method.stage) {
-    fail bad_field("target.min", "must be at most {rows.extent(method.stage)} on this many bells")
-  }
-
-  if Composition(method).status() is :stuck {
-    fail bad_field("notation", "repeats a row in its first lead, whatever is called")
-  }
-
-  if Composition(method, target: target).status() is :stuck {
-    fail bad_field("target", "rules out every first call")
-  }
 }
 
 fn new_invitation() -> Text { codec.hex(Random.bytes(16)) }
@@ -108,21 +93,13 @@ fn play(caller: SignedIn<Text>, request: Request, id: Str, body: Later<Choice>) 
           return http.json(409, json.encode(views.of_repeat(game.method, repeat)))
         Refusal(:too_short(length)) =>
           return http.json(409, json.encode(views.of_too_short(game.lengths(), length)))
-        Refusal(:too_long) => fail too_long(game.target)
+        Refusal(:too_long) => fail views.too_long(game.target)
       }
     }
 
     state.save(id, game)
     Created(views.of_last_lead(tx.members, game, composition)).respond()
   })
-}
-
-fn too_long(target: Target?) -> error.Error {
-  if target is some(set) {
-    error.conflict("That call would take the game past {set.max} changes.", code: "too_long")
-  } else {
-    error.conflict("A game has at most {max_length} changes.", code: "too_long")
-  }
 }
 
 // `ends` is the row on which the captain saw the lead end. An empty one matches no row, as an empty

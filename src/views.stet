@@ -1,4 +1,5 @@
 // What the server says about a game, as JSON.
+import error
 import json { Json }
 import server/members { Members }
 import ./calling { can_follow, ends_in_rounds, status_after, with_lead }
@@ -9,7 +10,7 @@ import ./method { Method, WrittenCall }
 import ./notation
 import ./scoring { Points }
 import ./standings
-import ./target { Target }
+import ./target { Target, max_length }
 
 // What a deleted account is shown as. Nobody can sign up with this name.
 pub const departed = "(departed)"
@@ -141,7 +142,7 @@ fn explain(method: Method, target: Target, refusal: Refusal) -> Text {
   match refusal {
     :repeat(repeat) => of_repeat(method, repeat).message
     :too_short(length) => of_too_short(target, length).message
-    :too_long => "That call would take the game past {target.max} changes."
+    :too_long => "{past_the_max(target)}"
   }
 }
 
@@ -194,6 +195,19 @@ pub fn of_too_short(target: Target, length: Int) -> TooShortView {
     message: "That call would bring rounds at row {length}, short of {target.min} changes.",
     length,
   }
+}
+
+// Refuses a call that would pass the game's `max`, or the limit if the game has no target.
+pub fn too_long(target: Target?) -> error.Error {
+  if target is some(set) {
+    error.conflict(past_the_max(set), code: "too_long")
+  } else {
+    error.conflict("A game has at most {max_length} changes.", code: "too_long")
+  }
+}
+
+fn past_the_max(target: Target) -> error.Sentence {
+  "That call would take the game past {target.max} changes."
 }
 
 // `number` counts rows from the start, with the opening rounds as 0.
