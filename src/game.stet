@@ -155,6 +155,10 @@ pub fn Game.includes(self, member: Str) -> Bool {
   @captain == member or @seats.any(seat => seat.member == member and not seat.has_left)
 }
 
+pub fn Game.check_captain(self, member: Str) {
+  if member != @captain { fail Denial.not_captain }
+}
+
 // Returns the seat whose turn it is: the first after the last caller's whose ringer hasn't left.
 // Returns none if the game is over, or if everyone has left.
 pub fn Game.next_seat(self) -> Size? {
@@ -228,7 +232,7 @@ pub fn Game.empty_seat(edit self, member: Str, at: Size, new_invitation: Str) {
   }
 
   if @seats[at].member != member {
-    if member != @captain { fail Denial.not_captain }
+    @check_captain(member)
     @invitation = new_invitation
   }
 
@@ -308,7 +312,7 @@ pub fn Game.take_back(edit self, member: Str, number: Int, ends: Str? = none) {
 
   claim if fails { identical(self, old self) }
 
-  if member != @captain { fail Denial.not_captain }
+  @check_captain(member)
   if @status is :home { fail Denial.finished }
   if @turns.is_empty() or number != @turns.size { fail Denial.not_last_lead }
   if ends is some(row) and not is_at(@composition(), row) { fail Denial.moved_on }
@@ -336,7 +340,7 @@ pub fn Game.set_target(edit self, member: Str, target: Target?) {
   claim if succeeds and (old self).is_sound() { @next_seat() == (old self).next_seat() }
   claim if fails { identical(self, old self) }
 
-  if member != @captain { fail Denial.not_captain }
+  @check_captain(member)
 
   lengths = target else Target {}
   rung = @composition()

@@ -4,6 +4,7 @@ import codec
 import error
 import json { Json }
 import server/http { Created, Later, Reply, Request, Response, SignedIn }
+import server/saved_state { Tx }
 import server/verbs { Verbs }
 import ./bad_input { inside_field, refuse_body, refuse_query }
 import ./composition { Refusal }
@@ -11,7 +12,7 @@ import ./game { Denial, Game, Title, check_start, denied }
 import ./method { Method, WrittenCall }
 import ./replies { GameList, WayHome }
 import ./rows { Stage }
-import ./state { database }
+import ./state { State, database }
 import ./target { Target }
 import ./views { GameView }
 
@@ -31,6 +32,40 @@ pub fn add_routes(edit router: http.Router<Text>) {
   router.read("GET /games/:id/composition/:bell", print_bell)
 }
 
+// Makes a change to the store, which may fail with a Denial. If it fails, nothing is saved.
+fn write(
+  request: Request,
+  caller: SignedIn<Text>,
+  change: fn(edit State, edit Tx) -> Response fails Denial | error.Error,
+) -> Response {
+  database.write(request, caller, (state, tx) => {
+    change(edit state, edit tx) catch Denial(denial) { fail denied(denial) }
+  })
+}
+
+// Finds one of the caller's games, lets `change` edit it, and saves it.
+fn edit_game(
+  request: Request,
+  caller: SignedIn<Text>,
+  id: Str,
+  change: fn(edit Game, Tx) -> Response fails Denial | Refusal | error.Error,
+) -> Response {
+  write(request, caller, (state, tx) => {
+    var game = state.game(tx.user_id, id)
+    response = change(edit game, tx) catch Refusal(refusal) { return refuse_call(game, refusal) }
+    state.save(id, game)
+    response
+  })
+}
+
+fn refuse_call(game: Game, refusal: Refusal) -> Response {
+  match refusal {
+    :repeat(repeat) => http.json(409, json.encode(views.of_repeat(game.method, repeat)))
+    :too_short(length) => http.json(409, json.encode(views.of_too_short(game.lengths(), length)))
+    :too_long => fail views.too_long(game.target)
+  }
+}
+
 // A Title itself may be blank, since games that are already saved may have one.
 type NewTitle = Title where not it.is_blank(), "must not be blank"
 
@@ -44,7 +79,7 @@ data NewGame is Json {
 
 fn create(caller: SignedIn<Text>, request: Request, new: NewGame) -> Response {
   method = Method(new.bells, new.notation, new.calls)
-  database.write(request, caller, (state, tx) => {
+  write(request, caller, (state, tx) => {
     check_start(method, new.target else Target {})
     game = Game(new.title, tx.user_id, new_invitation(), method, new.target)
     id = tx.new_id()
@@ -56,10 +91,10 @@ fn create(caller: SignedIn<Text>, request: Request, new: NewGame) -> Response {
 fn new_invitation() -> Text { codec.hex(Random.bytes(16)) }
 
 fn join(caller: SignedIn<Text>, request: Request, invitation: Str) -> Response {
-  database.write(request, caller, (state, tx) => {
+  write(request, caller, (state, tx) => {
     (id, found) = state.game_inviting(invitation)
     var game = copy found
-    game.join(tx.user_id) catch denial { fail denied(denial) }
+    game.join(tx.user_id)
     state.save(id, game)
     http.json_of(200, views.of_game(tx.members, tx.user_id, id, game))
   })
@@ -68,11 +103,9 @@ fn join(caller: SignedIn<Text>, request: Request, invitation: Str) -> Response {
 fn empty_seat(caller: SignedIn<Text>, request: Request, id: Str, seat: Int) -> Response {
   refuse_query(request)
   refuse_body(request)
-  database.write(request, caller, (state, tx) => {
-    var game = state.game(tx.user_id, id)
+  edit_game(request, caller, id, (game, tx) => {
     if not 1 <= seat <= game.seats.size { fail error.not_found() }
-    game.empty_seat(tx.user_id, seat - 1, new_invitation()) catch denial { fail denied(denial) }
-    state.save(id, game)
+    game.empty_seat(tx.user_id, seat - 1, new_invitation())
     http.empty(204)
   })
 }
@@ -84,20 +117,8 @@ data Choice is Json { call: Text, from: Text? }
 fn play(caller: SignedIn<Text>, request: Request, id: Str, body: Later<Choice>) -> Response {
   refuse_query(request)
   choice = body.read()
-  database.write(request, caller, (state, tx) => {
-    var game = state.game(tx.user_id, id)
-    composition = game.play(tx.user_id, choice.call, choice.from) catch e {
-      match e {
-        Denial(denial) => fail denied(denial)
-        Refusal(:repeat(repeat)) =>
-          return http.json(409, json.encode(views.of_repeat(game.method, repeat)))
-        Refusal(:too_short(length)) =>
-          return http.json(409, json.encode(views.of_too_short(game.lengths(), length)))
-        Refusal(:too_long) => fail views.too_long(game.target)
-      }
-    }
-
-    state.save(id, game)
+  edit_game(request, caller, id, (game, tx) => {
+    composition = game.play(tx.user_id, choice.call, choice.from)
     Created(views.of_last_lead(tx.members, game, composition)).respond()
   })
 }
@@ -110,36 +131,30 @@ Seen is http.Query { null_is_none = false }
 fn take_back(caller: SignedIn<Text>, request: Request, id: Str, lead: Int, seen: Seen) -> Response {
   refuse_query(request, except: ["ends"])
   refuse_body(request)
-  database.write(request, caller, (state, tx) => {
-    var game = state.game(tx.user_id, id)
-    game.take_back(tx.user_id, lead, seen.ends) catch denial { fail denied(denial) }
-    state.save(id, game)
+  edit_game(request, caller, id, (game, tx) => {
+    game.take_back(tx.user_id, lead, seen.ends)
     http.empty(204)
   })
 }
 
 // These two look at the input late, so anyone but the captain gets 403 or 404 whatever they send.
 fn put_target(caller: SignedIn<Text>, request: Request, id: Str, body: Later<Target>) -> Response {
-  database.write(request, caller, (state, tx) => {
-    var game = state.game(tx.user_id, id)
-    if game.captain != tx.user_id { fail denied(:not_captain) }
+  edit_game(request, caller, id, (game, tx) => {
+    game.check_captain(tx.user_id)
     refuse_query(request)
     target = body.read() catch e { fail inside_field("target", e) }
     check_start(game.method, target)
-    game.set_target(tx.user_id, target) catch denial { fail denied(denial) }
-    state.save(id, game)
+    game.set_target(tx.user_id, target)
     http.json_of(200, views.of_game(tx.members, tx.user_id, id, game))
   })
 }
 
 fn delete_target(caller: SignedIn<Text>, request: Request, id: Str) -> Response {
-  database.write(request, caller, (state, tx) => {
-    var game = state.game(tx.user_id, id)
-    if game.captain != tx.user_id { fail denied(:not_captain) }
+  edit_game(request, caller, id, (game, tx) => {
+    game.check_captain(tx.user_id)
     refuse_query(request)
     refuse_body(request)
-    game.set_target(tx.user_id, none) catch denial { fail denied(denial) }
-    state.save(id, game)
+    game.set_target(tx.user_id, none)
     http.empty(204)
   })
 }
@@ -147,8 +162,8 @@ fn delete_target(caller: SignedIn<Text>, request: Request, id: Str) -> Response 
 fn delete(caller: SignedIn<Text>, request: Request, id: Str) -> Response {
   refuse_query(request)
   refuse_body(request)
-  database.write(request, caller, (state, tx) => {
-    if state.game(tx.user_id, id).captain != tx.user_id { fail denied(:not_captain) }
+  write(request, caller, (state, tx) => {
+    state.game(tx.user_id, id).check_captain(tx.user_id)
     state.remove(id)
     http.empty(204)
   })
