@@ -6,7 +6,7 @@ import json { Json }
 import server/http { Created, Later, Reply, Request, Response, SignedIn }
 import server/saved_state { Tx }
 import server/verbs { Verbs }
-import ./bad_input { inside_field, refuse_body, refuse_query }
+import ./bad_input { inside_field, refuse_input, refuse_input_except, refuse_query }
 import ./composition { Refusal }
 import ./game { Denial, Game, Title, check_start, denied }
 import ./method { Method, WrittenCall }
@@ -101,8 +101,7 @@ fn join(caller: SignedIn<Text>, request: Request, invitation: Str) -> Response {
 }
 
 fn empty_seat(caller: SignedIn<Text>, request: Request, id: Str, seat: Int) -> Response {
-  refuse_query(request)
-  refuse_body(request)
+  refuse_input(request)
   edit_game(request, caller, id, (game, tx) => {
     if not 1 <= seat <= game.seats.size { fail error.not_found() }
     game.empty_seat(tx.user_id, seat - 1, new_invitation())
@@ -129,8 +128,7 @@ data Seen { ends: Text? }
 Seen is http.Query { null_is_none = false }
 
 fn take_back(caller: SignedIn<Text>, request: Request, id: Str, lead: Int, seen: Seen) -> Response {
-  refuse_query(request, except: ["ends"])
-  refuse_body(request)
+  refuse_input_except<Seen>(request)
   edit_game(request, caller, id, (game, tx) => {
     game.take_back(tx.user_id, lead, seen.ends)
     http.empty(204)
@@ -152,16 +150,14 @@ fn put_target(caller: SignedIn<Text>, request: Request, id: Str, body: Later<Tar
 fn delete_target(caller: SignedIn<Text>, request: Request, id: Str) -> Response {
   edit_game(request, caller, id, (game, tx) => {
     game.check_captain(tx.user_id)
-    refuse_query(request)
-    refuse_body(request)
+    refuse_input(request)
     game.set_target(tx.user_id, none)
     http.empty(204)
   })
 }
 
 fn delete(caller: SignedIn<Text>, request: Request, id: Str) -> Response {
-  refuse_query(request)
-  refuse_body(request)
+  refuse_input(request)
   write(request, caller, (state, tx) => {
     state.game(tx.user_id, id).check_captain(tx.user_id)
     state.remove(id)
@@ -187,8 +183,7 @@ data Tried { call: Text? }
 Tried is http.Query { null_is_none = false }
 
 fn hint(caller: SignedIn<Text>, request: Request, id: Str, tried: Tried) -> WayHome {
-  refuse_query(request, except: ["call"])
-  refuse_body(request)
+  refuse_input_except<Tried>(request)
   database.read(request, state => replies.hint(state, caller.id, id, tried.call))
 }
 
