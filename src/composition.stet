@@ -5,10 +5,11 @@ import ./calling {
 import ./method { Method }
 import ./rows { Row }
 import ./scoring { Points }
-import ./target { Target }
+import ./target { Target, or_any_length }
 import ./touch { Repeat, Touch, is_first_repeat, is_true }
 
-// Each of `calls` is a position in the method's calls.
+// Each of `calls` is a position in the method's calls. If its game has no target, `target` is
+// `any_length`.
 pub type Composition {
   pub readonly method: Method,
   pub readonly target: Target,
@@ -36,17 +37,20 @@ pub type Refusal = repeat(Repeat) | too_short(Int) | too_long
 pub type Status = ringing | home | stuck
 
 // Rings these calls from the start. They have to have been accepted before.
-pub fn Composition.new(
-  method: Method,
-  calls: [Size] = [],
-  target: Target = Target {},
-) -> Composition {
-  claim identical(result.method, method) and result.calls == calls and result.target == target
+pub fn Composition.new(method: Method, calls: [Size] = [], target: Target? = none) -> Composition {
+  claim identical(result.method, method) and result.calls == calls
+  claim result.target == or_any_length(target)
 
-  var composition = Composition { method, target, calls: [], touch: Touch(method.stage) }
+  var composition = Composition {
+    method,
+    target: or_any_length(target),
+    calls: [],
+    touch: Touch(method.stage),
+  }
+
   for at, call in calls {
     invariant identical(composition.method, method) and composition.calls == calls[..at]
-    invariant composition.target == target
+    invariant composition.target == or_any_length(target)
 
     composition.ring(call) catch _ { panic("a call that was accepted can no longer be rung") }
   }

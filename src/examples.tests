@@ -30,7 +30,7 @@ pub const longest_lead: Text =
   ["14", "18", "1T", "12"].map(last => "{"x1D".repeat(15)}x{last}").join("")
 
 // Rings one lead for each letter, which is the first letter of its call.
-pub fn called(method: Method, letters: Str, target: Target = Target {}) -> Composition {
+pub fn called(method: Method, letters: Str, target: Target? = none) -> Composition {
   var composition = Composition(method, target: target)
   for letter in letters.bytes {
     composition.ring(

@@ -6,7 +6,7 @@ import ./calling { can_be_rung, can_follow, ends_in_rounds, rows_for, status_aft
 import ./composition { Composition, Refusal, Status, is_reason }
 import ./method { Method }
 import ./rows { Row }
-import ./target { Target }
+import ./target { Target, or_any_length }
 
 const max_seats = 32
 
@@ -41,18 +41,6 @@ pub type Game {
 pub Game is store.Row
 pub Game is Equal
 
-// The lengths at which the game may come home, whether or not it has a target.
-pub fn Game.lengths(self) -> Target {
-  // Other claims call this, so it says what it gives without using Target's defaults.
-  claim if @target is some(target) {
-    result == target
-  } else {
-    result.min == 1 and result.max == 40_320
-  }
-
-  @target else Target {}
-}
-
 pub spec fn Game.calls(self) -> [Size] { @turns.map(turn => turn.call) }
 
 pub spec fn Game.rows(self) -> [Row] { rows_for(@method, @calls()) }
@@ -60,8 +48,8 @@ pub spec fn Game.rows(self) -> [Row] { rows_for(@method, @calls()) }
 // The turns can be rung, and `status` says where they end. Each was played from one of the seats,
 // and nobody has two of those.
 pub spec fn Game.is_sound(self) -> Bool {
-  can_be_rung(@method, @lengths(), @calls())
-    and @status == status_after(@method, @lengths(), @rows())
+  can_be_rung(@method, or_any_length(@target), @calls())
+    and @status == status_after(@method, or_any_length(@target), @rows())
     and (every turn in @turns { turn.seat < @seats.size })
     and every later in 0..@seats.size {
       every earlier in 0..later { @seats[earlier].member != @seats[later].member }
@@ -85,8 +73,8 @@ pub fn denied(denial: Denial) -> error.Error {
 }
 
 // Fails with a 400 if a new game can't have this method and target.
-pub fn check_start(method: Method, target: Target) {
-  if target.min > rows.extent(method.stage) {
+pub fn check_start(method: Method, target: Target?) {
+  if target is some(set) and set.min > rows.extent(method.stage) {
     fail bad_field("target.min", "must be at most {rows.extent(method.stage)} on this many bells")
   }
 
@@ -110,15 +98,15 @@ pub fn Game.new(
   claim result.is_sound() and result.turns.is_empty() and result.target == target
 
   seats: List<Seat> = [Seat { member: captain }]
-  status = Composition(method, target: target else Target {}).status()
+  status = Composition(method, target: target).status()
   Game { title, captain, invitation, method, seats, status, target }
 }
 
 pub fn Game.composition(self) -> Composition {
   claim identical(result.method, @method) and result.calls == @calls()
-  claim result.touch.rows == @rows() and result.target == @lengths()
+  claim result.touch.rows == @rows() and result.target == or_any_length(@target)
 
-  Composition(@method, @turns.map(turn => turn.call), @lengths())
+  Composition(@method, @turns.map(turn => turn.call), @target)
 }
 
 // A sound game can always be rung again. Nothing calls this: it's here to be proved.
@@ -265,7 +253,7 @@ pub fn Game.play(edit self, member: Str, call_name: Str, from: Str? = none) -> C
   claim if fails { identical(self, old self) }
   claim if fails Refusal(refusal) {
     @method.find_call(call_name) is some(call)
-      and is_reason(refusal, @lengths(), with_lead(@method, @rows(), call))
+      and is_reason(refusal, or_any_length(@target), with_lead(@method, @rows(), call))
   }
 
   // The ringer who is next may make any call that can follow.
@@ -295,7 +283,7 @@ spec fn Game.may_play(self, member: Str, call_name: Str, from: Str?) -> Bool {
     and @seats[seat].member == member
     and (from is none or from == so_far[so_far.size - 1].text())
     and @method.find_call(call_name) is some(call)
-    and can_follow(@method, @lengths(), so_far, call)
+    and can_follow(@method, or_any_length(@target), so_far, call)
 }
 
 // Takes back the last lead. `number` has to name it, so a repeat can't take the one before too. If
@@ -342,10 +330,12 @@ pub fn Game.set_target(edit self, member: Str, target: Target?) {
 
   @check_captain(member)
 
-  lengths = target else Target {}
-  rung = @composition()
-  if rung.length() > lengths.max { fail Denial.already_longer }
-  if rung.touch.is_home() and rung.length() < lengths.min { fail Denial.already_home }
+  if target is some(new) {
+    rung = @composition()
+    if rung.length() > new.max { fail Denial.already_longer }
+    if rung.touch.is_home() and rung.length() < new.min { fail Denial.already_home }
+  }
+
   if target == @target { return }
 
   @target = target

@@ -13,7 +13,7 @@ import ./method { Method, WrittenCall }
 import ./replies { GameList, WayHome }
 import ./rows { Stage }
 import ./state { State, database }
-import ./target { Target }
+import ./target { Target, or_any_length }
 import ./views { GameView }
 
 pub fn add_routes(edit router: http.Router<Text>) {
@@ -61,7 +61,8 @@ fn edit_game(
 fn refuse_call(game: Game, refusal: Refusal) -> Response {
   match refusal {
     :repeat(repeat) => http.json(409, json.encode(views.of_repeat(game.method, repeat)))
-    :too_short(length) => http.json(409, json.encode(views.of_too_short(game.lengths(), length)))
+    :too_short(length) =>
+      http.json(409, json.encode(views.of_too_short(or_any_length(game.target), length)))
     :too_long => fail views.too_long(game.target)
   }
 }
@@ -80,7 +81,7 @@ data NewGame is Json {
 fn create(caller: SignedIn<Text>, request: Request, new: NewGame) -> Response {
   method = Method(new.bells, new.notation, new.calls)
   write(request, caller, (state, tx) => {
-    check_start(method, new.target else Target {})
+    check_start(method, new.target)
     game = Game(new.title, tx.user_id, new_invitation(), method, new.target)
     id = tx.new_id()
     state.add(id, game)

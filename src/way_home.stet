@@ -5,7 +5,7 @@ import ./calling { has_no_way_home, is_way_home }
 import ./composer
 import ./composition { Composition }
 import ./look_ahead
-import ./target { Target }
+import ./target { Target, any_length }
 
 // README.md promises that a game with no target is shown a way wherever it would be with this one.
 // The number is just a round one below 40,320, which would count as no target. But what a search
@@ -64,7 +64,7 @@ fn search(composition: Composition) -> Hint {
   require not composition.touch.is_home()
   claim if result is :no_way { has_no_way_home(composition) }
 
-  if composition.target != Target {} {
+  if composition.target != any_length {
     return first_answer(composition, [:composer, :next_leads, :to_the_end])
   }
 
