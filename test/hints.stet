@@ -1,27 +1,7 @@
-// Checks that the built server answers the hints that take the most work. It runs as test/run.stet
-// does.
+// Checks that the built server answers the hints that take the most work.
 import exec
-import json { Json }
-import settings
 import web
-
-data Login is Json { name: Text, password: Text }
-data Joined is Json { token: Text }
-data Call is Json { name: Text, notation: Text }
-data Target is Json { min: Int, max: Int }
-data NewGame is Json { title: Text, bells: Int, notation: Text, calls: List<Call>, target: Target? }
-data Game is Json { id: Text }
-data Move is Json { call: Text }
-data WayHome is Json { outcome: Text, calls: List<Text>?, length: Int? }
-
-// Starts the server, and waits until it says that it's ready.
-fn start() -> exec.Child {
-  program = settings.program("PROGRAM") else panic("PROGRAM isn't set")
-  options = exec.Start { output: :pipe, error: :inherit, overrides: exec.any_environment() }
-  :started(server) = exec.start(program, options) else panic("the server didn't start")
-  if Exec.stream(server, :output)?.next() is none { panic("the server didn't start") }
-  server
-}
+import ./client { Call, NewGame, Target, play, sign_up, start_game, start_server, way_home }
 
 // Starts a game, rings a lead for each of the letters p, b and s, and returns the game's id.
 fn ring(
@@ -34,11 +14,9 @@ fn ring(
   target: Target? = none,
 ) -> Text {
   calls: List<Call> = [Call { name: "b", notation: bob }, Call { name: "s", notation: single }]
-  new = NewGame { title: "Lost", bells, notation, calls, target }
-  id = api.post_json<Game>("/games", json.encode(new)).id
+  id = start_game(api, NewGame { title: "Lost", bells, notation, calls, target }).id
   for letter in letters.chars {
-    move = Move { call: if letter == 'p' { "plain" } else { "{letter}" } }
-    _ = api.post_json<json.RawJson>("/games/{id}/leads", json.encode(move))
+    _ = play(api, id, if letter == 'p' { "plain" } else { "{letter}" })
   }
 
   id
@@ -47,9 +25,7 @@ fn ring(
 // Returns how long the hint took.
 fn check_hint(api: web.Client, id: Str, outcome: Str) -> Duration {
   began = Clock.monotonic()
-  if api.get_json<WayHome>("/games/{id}/way-home").outcome != outcome {
-    panic("the hint has the wrong outcome")
-  }
+  if way_home(api, id).outcome != outcome { panic("the hint has the wrong outcome") }
 
   Clock.monotonic() - began
 }
@@ -64,21 +40,17 @@ fn check_quick_hint(api: web.Client, id: Str, outcome: Str) {
 // Asks the way at every turn, and makes its first call, until the bells are home.
 fn follow_hints(api: web.Client, id: Str, target: Target) {
   loop {
-    hint = api.get_json<WayHome>("/games/{id}/way-home")
+    hint = way_home(api, id)
     length = hint.length else panic("the hint has lost the way")
     if not target.min <= length <= target.max { panic("the way home misses the target") }
     call = hint.calls?.first() else return
-    _ = api.post_json<json.RawJson>("/games/{id}/leads", json.encode(Move { call }))
+    _ = play(api, id, call)
   }
 }
 
 fn main() {
-  url = settings.url("URL") else panic("URL isn't set")
-  var api = web.Client { site: web.site(url) }
-  server = start()
-  login = Login { name: "ann", password: "a long password" }
-  token = api.post_json<Joined>("/join", json.encode(login)).token
-  api.auth = web.bearer_from_secret(copy token, url)
+  server = start_server()
+  api = sign_up("ann")
 
   // This way is only found once the searches for a near one have run to their limits.
   cambridge = "x3Tx14x125Tx36x147Tx58x169Tx70x18x9Tx10xET,12"

@@ -1,35 +1,18 @@
-// Checks the built server, for what a simulation can't show: real sockets, files and speed. It runs
-// in an empty folder, with the program's path in PROGRAM and its address in URL.
+// Checks that the built server rings, keeps and prints a game of the greatest length.
 import exec
 import json { Json }
 import random
-import settings
 import unix
 import web
+import ./client { Call, NewGame, WayHome, play, sign_up, start_game, start_server, way_home }
 
-data Login is Json { name: Text, password: Text }
-data Joined is Json { token: Text }
-data Call is Json { name: Text, notation: Text }
-data NewGame is Json { title: Text, bells: Int, notation: Text, calls: List<Call> }
 data Choice is Json { call: Text, refusal: Text? }
-data Game is Json { id: Text, status: Text, length: Int, row: Text, choices: List<Choice> }
-data Move is Json { call: Text }
-data Played is Json { rows: List<Text> }
+data Game is Json { status: Text, length: Int, row: Text, choices: List<Choice> }
 data Refused is Json { error: Text }
-data WayHome is Json { outcome: Text, calls: List<Text>? }
 
 const rounds = "1234567890ETABCD"
 const longest_lead = 128
 const longest_game = 40_320
-
-// Starts the server, and waits until it says that it's ready.
-fn start() -> exec.Child {
-  program = settings.program("PROGRAM") else panic("PROGRAM isn't set")
-  options = exec.Start { output: :pipe, error: :inherit, overrides: exec.any_environment() }
-  :started(server) = exec.start(program, options) else panic("the server didn't start")
-  if Exec.stream(server, :output)?.next() is none { panic("the server didn't start") }
-  server
-}
 
 // A lead of the greatest length: plain hunt on sixteen bells four times over, each with a different
 // last change. If those were alike, random calls would soon get stuck in a course already rung.
@@ -48,9 +31,7 @@ fn ring_to_the_limit(api: web.Client, id: Str) -> List<Text> {
   for _ in 0..longest_game / longest_lead {
     open = api.get_json<Game>("/games/{id}").choices.filter(choice => choice.refusal is none)
     choice = rng.choice(open) else panic("the game ended early")
-    rows.append(
-      api.post_json<Played>("/games/{id}/leads", json.encode(Move { call: choice.call })).rows
-    )
+    rows.append(play(api, id, choice.call).rows)
   }
 
   rows
@@ -94,12 +75,9 @@ fn check_sheet(api: web.Client, path: Url, rows: [Text]) {
 }
 
 fn main() {
-  url = settings.url("URL") else panic("URL isn't set")
-  var api = web.Client { site: web.site(url) }, server = start()
-  login = Login { name: "ann", password: "a long password" }
-  token = api.post_json<Joined>("/join", json.encode(login)).token
-  api.auth = web.bearer_from_secret(copy token, url)
-  id = api.post_json<Game>("/games", json.encode(largest_game())).id
+  var server = start_server()
+  api = sign_up("ann")
+  id = start_game(api, largest_game()).id
   rows = ring_to_the_limit(api, id)
   check_rows(rows)
   check_too_long(api, id)
@@ -107,11 +85,11 @@ fn main() {
 
   // The game is really on the disk.
   _ = exec.stop(server, :kill, 0s)
-  server = start()
+  server = start_server()
   game = api.get_json<Game>("/games/{id}")
   if game.length != longest_game or game.row != rows.last() { panic("a lead is lost") }
   if game.status != "stuck" { panic("the game can go past its limit") }
-  if api.get_json<WayHome>("/games/{id}/way-home") != WayHome { outcome: "none", calls: none } {
+  if way_home(api, id) != WayHome { outcome: "none", calls: none, length: none } {
     panic("a stuck game isn't told that there's no way home")
   }
 
