@@ -1,3 +1,4 @@
+import /test/notations
 import ./examples {
   called, grandsire_triples, plain_bob_major, plain_bob_minor, with_bob_and_single, yorkshire_major,
 }
@@ -63,17 +64,17 @@ test "after any calls of the band's own, a way that has been found is never lost
 test "quarter peals and peals are found in other methods, and after the band's own calls" {
   set_time_limit(5m)
   method = each(
-    with_bob_and_single(8, "x38x14x1258x36x14x58x16x78,12", "14", "1234"),
-    with_bob_and_single(8, "x58x14.58x58.36.14x14.58x14x18,18", "14", "1234"),
+    with_bob_and_single(8, notations.cambridge_major),
+    with_bob_and_single(8, notations.bristol_major),
     with_bob_and_single(9, "3,1.9.1.9.1.9.1.9.1", "3.1", "3.123"),
-    with_bob_and_single(10, "x10x10x10x10x10,12", "14", "1234"),
-    with_bob_and_single(12, "x3Tx14x125Tx36x147Tx58x169Tx70x18x9Tx10xET,12", "14", "1234"),
+    with_bob_and_single(10, notations.plain_bob_royal),
+    with_bob_and_single(12, notations.cambridge_maximus),
   )
   expect way_home.find(called(method, each("", "pbppb"), each(quarter_peal, peal))) is :found(_)
 }
 
 test "a quarter peal on 12 bells is found from the start, but may be lost after a few calls" {
-  kent = with_bob_and_single(12, "34x34.1Tx12x1Tx12x1Tx12x1Tx12x1Tx12x1T,1T", "14", "1234")
+  kent = with_bob_and_single(12, notations.kent_maximus)
   expect way_home.find(called(kent, "", quarter_peal)) is :found(_)
   expect way_home.find(called(kent, "bbppb", quarter_peal)) is :found(_) | :gave_up
 }

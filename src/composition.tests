@@ -1,4 +1,5 @@
 import random
+import /test/notations
 import ./examples {
   called, grandsire_doubles, plain_bob_doubles, plain_bob_minor, with_bob_and_single,
   yorkshire_major,
@@ -36,10 +37,9 @@ test "a composition is stuck when every call would repeat a row" {
 
 test "at the limit, a call that repeats a row still names it, and only a true one is too long" {
   // The last call rings one change twice, so it always goes back to the row of two changes before.
-  lead = ["14", "18", "1T", "12"].map(last => "{"x1D".repeat(15)}x{last}").join("")
   endings = ["14", "16", "18", "1234", "1D.1D"]
   calls = List.filled_by(5, at => WrittenCall { name: "call-{at}", notation: endings[at] })
-  var longest = Composition(Method(16, lead, calls)), rng = random.new(1)
+  var longest = Composition(Method(16, notations.longest_lead, calls)), rng = random.new(1)
   for _ in 0..1_000 {
     longest.ring(rng.below(5)) catch _ {}
   }
@@ -67,7 +67,7 @@ test "a call is refused past the target's max, though a repeat comes first" {
 }
 
 test "only the changes up to rounds count toward the target" {
-  calls = "ppppppbppppppbpppppbppppppbppppspbsppps"
+  calls = examples.yorkshire_quarter_peal
   var exact = called(yorkshire_major(), calls, Target { min: 1250, max: 1250 })
   expect exact.touch.last_row().text() == "12537486" and exact.length() == 1248
   exact.ring(0)

@@ -1,3 +1,4 @@
+import /test/notations
 import ./examples
 import ./method { Method, WrittenCall }
 
@@ -69,7 +70,7 @@ test "a call that rounds forestalls isn't shown among the rows" {
 }
 
 test "a call whose first change brings rounds is in the calling, and beside that row" {
-  method = Method(5, "3,1.5.1.5.1", [
+  method = Method(5, notations.grandsire_doubles, [
     WrittenCall { name: "bob", notation: "3.1" },
     WrittenCall { name: "late", notation: "5.123" },
   ])

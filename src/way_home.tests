@@ -1,7 +1,9 @@
 import random
+import /test/notations
 import ./method { Method, WrittenCall }
 import ./examples {
-  called, grandsire_doubles, plain_bob_doubles, plain_bob_minor, with_bob_and_single,
+  called, grandsire_doubles, plain_bob_doubles, plain_bob_major, plain_bob_minor,
+  with_bob_and_single,
 }
 import ./rows { Stage }
 import ./target { Target }
@@ -11,7 +13,7 @@ expect find(called(plain_bob_minor(), "pppp")) == :found([0])
 expect find(called(plain_bob_minor(), "bbb")) == :found([])
 
 test "there's no way home from a dead end" {
-  cambridge = with_bob_and_single(6, "x3x4x2x3x4x5,2", "14", "1234")
+  cambridge = with_bob_and_single(6, notations.cambridge_minor)
   expect find(called(cambridge, "s")) is :no_way
 }
 
@@ -21,8 +23,7 @@ test "a way home may end in the middle of a lead" {
 }
 
 test "a way home is found from far out in Plain Bob Major" {
-  major = with_bob_and_single(8, "x18x18x18x18,12", "14", "1234")
-  expect find(called(major, "bspbppsbpspb")) is :found(_)
+  expect find(called(plain_bob_major(), "bspbppsbpspb")) is :found(_)
 }
 
 test "a way home that is long isn't taken for a dead end" {
@@ -143,7 +144,7 @@ test "in a 720 of Surprise Minor, the hint always knows whether there's a way" (
   choices: [Choice; 8],
 ) {
   set_time_limit(5m)
-  london = with_bob_and_single(6, "36x36.14x12x36.14x14.36,12", "14", "1234")
+  london = with_bob_and_single(6, "36x36.14x12x36.14x14.36,12")
   var composition = Composition(london, target: Target { min: 720 })
   for choice in choices {
     composition.ring(choice) catch _ {}
@@ -177,13 +178,13 @@ fn random_way_home(method: Method, edit rng: random.Rng) -> List<Size>? {
 
 test "on any number of bells, the last 12 leads of a composition can be found again" {
   (bells, notation) = each(
-    (8, "x38x14x1258x36x14x58x16x78,12"),
-    (10, "x10x10x10x10x10,12"),
-    (12, "x3Tx14x125Tx36x147Tx58x169Tx70x18x9Tx10xET,12"),
+    (8, notations.cambridge_major),
+    (10, notations.plain_bob_royal),
+    (12, notations.cambridge_maximus),
     (15, "C.1.C.1.C.1.C.1.C.1.C.1.C.1.C,12C"),
-    (16, "x1Dx1Dx1Dx1Dx1Dx1Dx1Dx1D,12"),
+    (16, notations.plain_bob_sixteen),
   )
-  method = with_bob_and_single(bells, notation, "14", "1234")
+  method = with_bob_and_single(bells, notation)
   var rng = random.new(1), tried = 0
   while tried < 4 {
     calls = random_way_home(method, edit rng) else continue
@@ -194,15 +195,15 @@ test "on any number of bells, the last 12 leads of a composition can be found ag
 }
 
 test "with no target, a way that's near comes before one that a target would get" {
-  cambridge = with_bob_and_single(12, "x3Tx14x125Tx36x147Tx58x169Tx70x18x9Tx10xET,12", "14", "1234")
+  cambridge = with_bob_and_single(12, notations.cambridge_maximus)
   expect find(called(cambridge, "")) == :found(List.filled(11, 0))
 }
 
 table ManyBells       | stage: Stage | notation: Str {
-  bristol_major       | 8            | "x58x14.58x58.36.14x14.58x14x18,18"
-  plain_bob_royal     | 10           | "x10x10x10x10x10,12"
-  plain_bob_maximus   | 12           | "x1Tx1Tx1Tx1Tx1Tx1T,12"
-  kent_maximus        | 12           | "34x34.1Tx12x1Tx12x1Tx12x1Tx12x1Tx12x1T,1T"
+  bristol_major       | 8            | notations.bristol_major
+  plain_bob_royal     | 10           | notations.plain_bob_royal
+  plain_bob_maximus   | 12           | notations.plain_bob_maximus
+  kent_maximus        | 12           | notations.kent_maximus
   little_bob_fourteen | 14           | "x1Bx14,12"
 }
 
@@ -212,7 +213,7 @@ test "a band with no target is shown a way wherever one with a loose target is" 
   tried: Choice?,
 ) {
   set_time_limit(5m)
-  method = with_bob_and_single(named.stage, named.notation, "14", "1234")
+  method = with_bob_and_single(named.stage, named.notation)
   var free = Composition(method)
   for choice in choices {
     if not free.touch.is_home() {
@@ -240,11 +241,7 @@ test "a game that's stuck has no way home, however many calls it has" (extra_cal
   expect find(Composition(Method(5, "5.1.1.5", calls))) is :no_way
 }
 
-// With 128 changes to a lead, a game has room for just 315 leads.
-fn longest_leads() -> Method {
-  lead = ["14", "18", "1T", "12"].map(last => "{"x1D".repeat(15)}x{last}").join("")
-  with_bob_and_single(16, lead, "14", "1234")
-}
+fn longest_leads() -> Method { with_bob_and_single(16, notations.longest_lead) }
 
 test "a way home may use the last change that a game has room for, and no more" {
   set_time_limit(2m)
@@ -259,7 +256,7 @@ test "a way home may use the last change that a game has room for, and no more" 
 
 test "a game with no target isn't held to the loose one" {
   set_time_limit(2m)
-  var composition = Composition(with_bob_and_single(16, "x1Dx14,12", "14", "1234"))
+  var composition = Composition(with_bob_and_single(16, "x1Dx14,12"))
   var rng = random.new(1)
   for length in [39_992, 40_000, 40_008] {
     while composition.length() < length {

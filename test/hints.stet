@@ -2,6 +2,7 @@
 import exec
 import web
 import ./client { Call, NewGame, Target, play, sign_up, start_game, start_server, way_home }
+import ./notations
 
 // Starts a game, rings a lead for each of the letters p, b and s, and returns the game's id.
 fn ring(
@@ -53,12 +54,12 @@ fn main() {
   api = sign_up("ann")
 
   // This way is only found once the searches for a near one have run to their limits.
-  cambridge = "x3Tx14x125Tx36x147Tx58x169Tx70x18x9Tx10xET,12"
+  cambridge = notations.cambridge_maximus
   far_out = ring(api, 12, cambridge, "14", "1234", "pbspppbspsppbbpsppbp")
   check_quick_hint(api, far_out, "found")
 
   // To give up, the hint has to try everything.
-  lost = ring(api, 16, "x1Dx1Dx1Dx1Dx1Dx1Dx1Dx1D,12", "14", "1234", "bpppspbspbbspsbspbbsbbbsbbbs")
+  lost = ring(api, 16, notations.plain_bob_sixteen, "14", "1234", "bpppspbspbbspsbspbbsbbbsbbbs")
   check_quick_hint(api, lost, "gave_up")
 
   // Rounds can't come at this length, which is past 12 leads, so every search runs to its limit.
@@ -66,13 +67,13 @@ fn main() {
   check_quick_hint(api, odd, "gave_up")
 
   peal = Target { min: 5000, max: 5200 }
-  major = ring(api, 8, "x18x18x18x18,12", "14", "1234", "", peal)
+  major = ring(api, 8, notations.plain_bob_major, "14", "1234", "", peal)
   check_quick_hint(api, major, "found")
   follow_hints(api, major, peal)
 
   // These leads are of the greatest length, and each call replaces all of one. There's room in the
   // game for just 12 more.
-  lead = ["14", "18", "1T", "12"].map(last => "{"x1D".repeat(15)}x{last}").join("")
+  lead = notations.longest_lead
   (bob, single) = ("{lead.trim_suffix("12")}14", "{lead}34")
   nearly_full = ring(api, 16, lead, bob, single, "bsspppbspsssbbbs".repeat(19)[..303])
   _ = check_hint(api, nearly_full, "none")

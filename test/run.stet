@@ -5,6 +5,7 @@ import random
 import unix
 import web
 import ./client { Call, NewGame, WayHome, play, sign_up, start_game, start_server, way_home }
+import ./notations
 
 data Choice is Json { call: Text, refusal: Text? }
 data Game is Json { status: Text, length: Int, row: Text, choices: List<Choice> }
@@ -14,13 +15,11 @@ const rounds = "1234567890ETABCD"
 const longest_lead = 128
 const longest_game = 40_320
 
-// A lead of the greatest length: plain hunt on sixteen bells four times over, each with a different
-// last change. If those were alike, random calls would soon get stuck in a course already rung.
 fn largest_game() -> NewGame {
   NewGame {
     title: "The longest touch",
     bells: rounds.size,
-    notation: ["14", "18", "1T", "12"].map(last => "{"x1D".repeat(15)}x{last}").join(""),
+    notation: notations.longest_lead,
     calls: ["14", "16", "18", "1234"].map(places => Call { name: places, notation: places }),
   }
 }

@@ -1,6 +1,7 @@
 // The steps that scenes share. A scene runs the real server on a simulated network, disk and clock.
 import json
 import server/scenarios { Reply, TestClient, anonymous, as_user, wait }
+import /test/notations
 import ../main
 import ../method { WrittenCall }
 
@@ -24,7 +25,7 @@ pub fn delete_account(member: TestClient) {
 pub fn new_game(
   title: Str,
   bells: Int = 6,
-  notation: Str = "x16x16x16,12",
+  notation: Str = notations.plain_bob_minor,
   bob: Str = "14",
   single: Str = "1234",
 ) -> Text {
@@ -44,9 +45,11 @@ pub fn with_target(game: Str, target: Str) -> Text {
   "{game.trim_suffix("}")},\"target\":{target}}"
 }
 
-pub fn doubles() -> Text { new_game("Doubles", 5, "5.1.5.1.5,125", "145", "123") }
+pub fn doubles() -> Text {
+  new_game("Doubles", 5, notations.plain_bob_doubles, "145", "123")
+}
 
-pub fn royal() -> Text { new_game("Royal", 10, "x10x10x10x10x10,12") }
+pub fn royal() -> Text { new_game("Royal", 10, notations.plain_bob_royal) }
 
 // Starts a game, has the others join it in order, and returns its path.
 pub fn start_game(captain: TestClient, others: [TestClient] = [], body: Text? = none) -> Text {

@@ -1,6 +1,7 @@
 // Asking the way home. src/way_home.tests tests the searches themselves.
 import json
 import server/scenarios
+import /test/notations
 import ./helpers {
   call, call_in_turn, doubles, follow_hint, new_game, no_way, royal, sign_up, spelled, start_game,
   touch_of_108, with_server, with_target,
@@ -17,8 +18,8 @@ test "a band that follows the hint comes home" with scenarios {
 
 test "the hint finds a short way home on many bells" with scenarios {
   (bells, notation, calls, row) = each(
-    (12, "x3Tx14x125Tx36x147Tx58x169Tx70x18x9Tx10xET,12", "plain plain", "19E7T5038264"),
-    (10, "x10x10x10x10x10,12", "plain bob", "1357920486"),
+    (12, notations.cambridge_maximus, "plain plain", "19E7T5038264"),
+    (10, notations.plain_bob_royal, "plain bob", "1357920486"),
   )
   with_server(() => {
     ann = sign_up("ann")
@@ -37,8 +38,8 @@ test "the hint needs no target to find a way that's more than 12 leads long" wit
   (game, letters) = each(
     (royal(), "psp"),
     (with_target(royal(), "\{}"), "psp"),
-    (new_game("Maximus", 12, "x1Tx1Tx1Tx1Tx1Tx1T,12"), "bp"),
-    (new_game("Bristol", 8, "x58x14.58x58.36.14x14.58x14x18,18"), "sbspsbp"),
+    (new_game("Maximus", 12, notations.plain_bob_maximus), "bp"),
+    (new_game("Bristol", 8, notations.bristol_major), "sbspsbp"),
   )
   with_server(() => {
     ann = sign_up("ann")
@@ -72,9 +73,9 @@ test "with no target, one plain lead is followed by the rest of the plain course
 
 test "the hint keeps to the ways that it's known to give" with scenarios {
   set_time_limit(2m)
-  bristol = new_game("Bristol", 8, "x58x14.58x58.36.14x14.58x14x18,18")
+  bristol = new_game("Bristol", 8, notations.bristol_major)
   (game, letters, way, length) = each(
-    (new_game("Major", 8, "x18x18x18x18,12"), "bspbppsbpspb", "pbbppbspbpb", 368),
+    (new_game("Major", 8, notations.plain_bob_major), "bspbppsbpspb", "pbbppbspbpb", 368),
     (royal(), "pb", "pbbbbpbpbbbb", 280),
     (bristol, "sbspsbp", "pbppspppbbpspp", 642),
     (with_target(bristol, "\{}"), "sbspsbp", "pbppspppbbpspp", 642),

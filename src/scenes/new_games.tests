@@ -13,7 +13,7 @@ test "a mistake in the notation is pointed out" with scenarios {
 
 test "a method that can't be rung for one lead is refused" with scenarios {
   with_server(() => {
-    body = new_game("Tuesday").replace("x16x16x16,12", "x16.16x")
+    body = new_game("Tuesday", 6, "x16.16x")
     expect sign_up("ann").post("/games", body).text_at("field") == "notation"
   })
 }

@@ -1,5 +1,6 @@
 // Ringing to a target, and changing it.
 import server/scenarios { Reply, TestClient, kill, start }
+import /test/notations
 import ../examples
 import ./helpers {
   call, call_in_turn, doubles, follow_hint, new_game, no_way, sign_up, spelled, start_game,
@@ -112,7 +113,7 @@ test "a call past the limit is refused in other words if the game has no target"
   set_time_limit(5m)
   with_server(() => {
     ann = sign_up("ann")
-    path = start_game(ann, body: new_game("Longest", 16, examples.longest_lead))
+    path = start_game(ann, body: new_game("Longest", 16, notations.longest_lead))
     call_in_turn([ann], path, spelled("bsspppbspsssbbbs".repeat(20)[..315]))
 
     past_the_max = "That call would take the game past 40320 changes."
@@ -181,9 +182,9 @@ test "a higher max frees a stuck band, but lets no row be repeated" with scenari
 test "a lower min lets a quarter peal come round in the middle of a lead" with scenarios {
   with_server(() => {
     ann = sign_up("ann")
-    yorkshire = new_game("Yorkshire", 8, "x38x14x58x16x12x38x14x78,12")
+    yorkshire = new_game("Yorkshire", 8, notations.yorkshire_major)
     path = start_game(ann, body: with_target(yorkshire, `{"min":1251,"max":1350}`))
-    call_in_turn([ann], path, spelled("ppppppbppppppbpppppbppppppbppppspbsppps"))
+    call_in_turn([ann], path, spelled(examples.yorkshire_quarter_peal))
     expect ann.get(path).text_at("status") == "stuck"
 
     _ = put_target(ann, path, `{"min":1250,"max":1350}`)

@@ -1,6 +1,7 @@
 // Making calls, scoring them and taking them back.
 import json
 import server/scenarios
+import /test/notations
 import ./helpers { call, call_in_turn, new_game, sign_up, start_game, with_server }
 
 test "ringers take turns until the bells are home" with scenarios {
@@ -41,7 +42,8 @@ test "points go to whoever called the lead, and nobody wins before the bells are
 test "a tie is shared, and a finished game's sheet follows its target" with scenarios {
   with_server(() => {
     (ann, bo) = (sign_up("ann"), sign_up("bo"))
-    path = start_game(ann, [bo], new_game("Grandsire", 5, "3,1.5.1.5.1", "3.1", "3.123"))
+    path =
+      start_game(ann, [bo], new_game("Grandsire", 5, notations.grandsire_doubles, "3.1", "3.123"))
     call_in_turn([ann, bo], path, "bob bob")
     game = ann.get(path)
     expect game.text_at("status") == "home" and game.int_at("length") == 20
@@ -105,7 +107,7 @@ test "a call from a row that the bells have left is refused" with scenarios {
 test "the captain gets a stuck band going again by taking a lead back" with scenarios {
   with_server(() => {
     (ann, bo) = (sign_up("ann"), sign_up("bo"))
-    cambridge = ann.post("/games", new_game("Cambridge").replace("x16x16x16,12", "x3x4x2x3x4x5,2"))
+    cambridge = ann.post("/games", new_game("Cambridge", 6, notations.cambridge_minor))
     path = "/games/{cambridge.text_at("id")}"
     _ = bo.post("/invitations/{cambridge.text_at("invitation")}", "")
     at_start = ann.get(path).body
@@ -142,7 +144,7 @@ test "a take-back that's retried leaves a fresh call alone" with scenarios {
 test "a take-back's row is read as a call's is" with scenarios {
   with_server(() => {
     ann = sign_up("ann")
-    maximus = new_game("Maximus", 12, "x1Tx1Tx1Tx1Tx1Tx1T,12")
+    maximus = new_game("Maximus", 12, notations.plain_bob_maximus)
     path = "/games/{ann.post("/games", maximus).text_at("id")}"
     expect call(ann, path, "plain").text_at("rung.ends") == "13527496E8T0"
     for row in ["", "nonsense", "13527496E8T"] {
