@@ -1,6 +1,7 @@
 import /test/notations
 import ./examples {
-  called, grandsire_triples, plain_bob_major, plain_bob_minor, with_bob_and_single, yorkshire_major,
+  Choice, called, grandsire_triples, plain_bob_major, plain_bob_minor, with_bob_and_single,
+  yorkshire_major,
 }
 import ./way_home
 
@@ -46,8 +47,6 @@ test "a loose target gets a short way" {
   expect search(called(plain_bob_major(), "", Target { min: 1250 })) is some(calls)
     and calls.size < 90
 }
-
-type Choice = Int where 0 <= it < 3
 
 test "after any calls of the band's own, a way that has been found is never lost" (
   choices: [Choice; 8],

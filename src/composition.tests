@@ -1,8 +1,8 @@
 import random
 import /test/notations
 import ./examples {
-  called, grandsire_doubles, plain_bob_doubles, plain_bob_minor, with_bob_and_single,
-  yorkshire_major,
+  Choice, Pick, called, changes_on_five, grandsire_doubles, plain_bob_doubles, plain_bob_minor,
+  with_bob_and_single, yorkshire_major,
 }
 import ./method { Position, WrittenCall }
 import ./model { model_ring }
@@ -77,11 +77,6 @@ test "only the changes up to rounds count toward the target" {
   expect short.status() == :stuck and short.refusal(each(0..3)) == :too_short(1250)
   expect called(yorkshire_major(), calls, Target { max: 1249 }).refusal(0) == :too_long
 }
-
-const changes_on_five: List<Text> = ["1", "3", "5", "123", "125", "145", "345"]
-
-type Pick = Int where 0 <= it < 7
-type Choice = Int where 0 <= it < 3
 
 test "any method and calls ring as the model does" (
   picks: List<Pick>,

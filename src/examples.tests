@@ -1,4 +1,4 @@
-// Well-known methods, for the other tests.
+// Well-known methods, and the parts of generated ones, for the other tests.
 import /test/notations
 import ./composition { Composition }
 import ./method { Method, WrittenCall }
@@ -47,3 +47,12 @@ pub fn called(method: Method, letters: Str, target: Target? = none) -> Compositi
 
   composition
 }
+
+// Plain, bob or single, as a position in a method's calls.
+pub type Choice = Int where 0 <= it < 3
+
+// Every change that five bells can make.
+pub const changes_on_five: List<Text> = ["1", "3", "5", "123", "125", "145", "345"]
+
+// A position in `changes_on_five`.
+pub type Pick = Int where 0 <= it < 7

@@ -1,5 +1,5 @@
 import /test/notations
-import ./examples
+import ./examples { Choice }
 import ./method { Method, WrittenCall }
 
 // Three bells come home in three leads of two changes. The last is called, though the call is only
@@ -87,7 +87,6 @@ fn hunting(changes: Int) -> Text {
 }
 
 type Count = Int where 1 <= it <= 12
-type Choice = Int where 0 <= it < 3
 
 // The calls are only plain hunt by other names, so rounds always comes at row 10. That may be
 // before, at or after the first change that the last call replaces.

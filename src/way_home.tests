@@ -2,8 +2,8 @@ import random
 import /test/notations
 import ./method { Method, WrittenCall }
 import ./examples {
-  called, grandsire_doubles, plain_bob_doubles, plain_bob_major, plain_bob_minor,
-  with_bob_and_single,
+  Choice, Pick, called, changes_on_five, grandsire_doubles, plain_bob_doubles, plain_bob_major,
+  plain_bob_minor, with_bob_and_single,
 }
 import ./rows { Stage }
 import ./target { Target }
@@ -47,8 +47,6 @@ test "a call that's tried may bring the bells home by itself, or be refused" {
   expect find_with(called(plain_bob_minor(), "pbb"), 1) is :no_way
   expect find_with(called(plain_bob_minor(), "bbb"), each(0..3)) is :no_way
 }
-
-type Choice = Int where 0 <= it < 3
 
 // `find` panics if its answer repeats a row or doesn't come home.
 test "from anywhere, a way home is true, and is found if it takes one lead" (
@@ -98,46 +96,34 @@ fn check_hint(composition: Composition) {
   }
 }
 
-const changes_on_five: List<Text> = ["1", "3", "5", "123", "125", "145", "345"]
-
-type Pick = Int where 0 <= it < 7
-
 fn notation_of(picks: [Pick]) -> Text { picks.map(pick => changes_on_five[pick]).join(".") }
 
-test "in any method, the hint only gives up on what's more than 12 leads away" (
-  picks: List<Pick>,
-  bob: [Pick; 1],
-  single: [Pick; 2],
-  choices: List<Choice>,
-) {
-  pattern = notation_of([2, 0, 2] + picks.first_items(5))
-  var composition =
-    Composition(with_bob_and_single(5, pattern, notation_of(bob), notation_of(single)))
-  for choice in choices {
+// A method on five bells, and the calls that a band tries in it.
+data SmallGame { picks: List<Pick>, bob: [Pick; 1], single: [Pick; 2], choices: List<Choice> }
+
+fn check_hint_at_each_turn(game: SmallGame, target: Target?) {
+  pattern = notation_of([2, 0, 2] + game.picks.first_items(5))
+  method = with_bob_and_single(5, pattern, notation_of(game.bob), notation_of(game.single))
+  var composition = Composition(method, target: target)
+  for choice in game.choices {
     if composition.touch.is_home() { break }
     check_hint(composition)
     composition.ring(choice) catch _ {}
   }
 }
 
+test "in any method, the hint only gives up on what's more than 12 leads away" (game: SmallGame) {
+  check_hint_at_each_turn(game, none)
+}
+
 type SmallLength = Int where 1 <= it <= 120
 
+// This is slower, so as part of the test above it would leave time for far fewer games.
 test "with any target too, the hint only gives up on what's more than 12 leads away" (
-  picks: List<Pick>,
-  bob: [Pick; 1],
-  single: [Pick; 2],
+  game: SmallGame,
   ends: (SmallLength, SmallLength),
-  choices: List<Choice>,
 ) {
-  pattern = notation_of([2, 0, 2] + picks.first_items(5))
-  method = with_bob_and_single(5, pattern, notation_of(bob), notation_of(single))
-  target = Target { min: min(ends.0, ends.1), max: max(ends.0, ends.1) }
-  var composition = Composition(method, target: target)
-  for choice in choices {
-    if composition.touch.is_home() { break }
-    check_hint(composition)
-    composition.ring(choice) catch _ {}
-  }
+  check_hint_at_each_turn(game, Target { min: min(ends.0, ends.1), max: max(ends.0, ends.1) })
 }
 
 test "in a 720 of Surprise Minor, the hint always knows whether there's a way" (
