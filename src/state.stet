@@ -126,69 +126,20 @@ pub State is saved_state.Stored {
   fn rules(before: State, after: State, edit tx: Tx) {
     State { games } = after  // A new table won't compile until it's listed here.
 
-    by_captain = games.all_changes(before.games, (_, was, now) => match (was, now) {
-      (none, some(game)) => game.captain == tx.user_id
-      (some(earlier), some(later)) => is_fair_captain(earlier, later, tx.user_id)
-      (some(game), none) => may_delete(game, tx.user_id)
-      (none, none) => true
-    })
-
-    kept_by_captain = tx.keeps_rule("a game belongs to the captain who started it", by_captain)
-    proved require kept_by_captain
-
-    in_turn = games.all_changes(before.games, (_, was, now) => match (was, now) {
-      (none, some(game)) => game.turns.is_empty()
-      (some(earlier), some(later)) => are_fair_turns(earlier, later, tx.user_id)
-      (_, none) => true
-    })
-
-    kept_in_turn =
-      tx.keeps_rule("a lead is only added in turn, or taken back by the captain", in_turn)
-    proved require kept_in_turn
-
-    same_status = games.all_changes(before.games, (_, was, now) => {
-      was?.turns != now?.turns or was?.target != now?.target or was?.status == now?.status
-    })
-
-    kept_same_status =
-      tx.keeps_rule("a game's status only changes with its turns or its target", same_status)
-    proved require kept_same_status
-
-    same_method = games.all_changes(before.games, (_, was, now) => {
-      was is none or now is none or was?.method == now?.method
-    })
-
-    kept_same_method = tx.keeps_rule("a game's method never changes", same_method)
-    proved require kept_same_method
-
-    captains_target = games.all_changes(before.games, (_, was, now) => match (was, now) {
-      (some(earlier), some(later)) =>
-        later.target == earlier.target or earlier.captain == tx.user_id
-      else => true
-    })
-
-    kept_captains_target =
-      tx.keeps_rule("only its captain changes a game's target", captains_target)
-    proved require kept_captains_target
-
-    own_seats = games.all_changes(before.games, (_, was, now) => match (was, now) {
-      (none, some(game)) => game.seats.all(seat => seat.member == tx.user_id)
-      (some(earlier), some(later)) => are_fair_seats(earlier, later, tx.user_id)
-      (_, none) => true
-    })
-
-    kept_own_seats = tx.keeps_rule(
+    save = Save { before, after }
+    save.keep(edit tx, "a game belongs to the captain who started it", is_fair_captain)
+    save.keep(edit tx, "a lead is only added in turn, or taken back by the captain", are_fair_turns)
+    save.keep(edit tx, "a game's status only changes with its turns or its target", is_fair_status)
+    save.keep(edit tx, "a game's method never changes", is_same_method)
+    save.keep(edit tx, "only its captain changes a game's target", is_fair_target)
+    save.keep(
+      edit tx,
       "only its ringer takes a seat, and only they or the captain empty it",
-      own_seats,
+      are_fair_seats,
     )
-    proved require kept_own_seats
 
-    nothing_lost = tx.members.get(tx.user_id) is not none
-      or games.all_changes(before.games, (_, was, now) => match (was, now) {
-        (some(game), none) => game.status is not :home or not has_other_ringer(game, tx.user_id)
-        else => true
-      })
-
+    nothing_lost =
+      tx.members.get(tx.user_id) is not none or save.all_games(tx.user_id, takes_no_finished_game)
     tx.guard_rule("a deleted account takes no finished game from another ringer", nothing_lost)
 
     within_quota = games.count_by(it => it.captain, tx.user_id) <= max_games_per_captain
@@ -205,6 +156,21 @@ pub State is saved_state.Stored {
       proved require changes_one_game_at_most(before, after)
     }
   }
+}
+
+data Save { before: read State, after: read State }
+
+// Returns whether `rule` allows what this member's save does to each game that it adds, edits or
+// deletes. The rule is given the game as it was and as it is now, or none where it doesn't exist.
+fn Save.all_games(self, member: Str, rule: fn(Game?, Game?, Str) -> Bool) -> Bool {
+  @after.games.all_changes(@before.games, (_, was, now) => rule(was, now, member))
+}
+
+// Checks a rule on every save, and has it proved of every route and job too. A proof that fails
+// here names the route. To learn which rule it breaks, run it in a scene, whose log names the rule.
+inline fn Save.keep(self, edit tx: Tx, name: Literal, rule: fn(Game?, Game?, Str) -> Bool) {
+  kept = tx.keeps_rule(name, @all_games(tx.user_id, rule))
+  proved require kept
 }
 
 // Every saved game's turns can be rung, and its status agrees with them.
@@ -240,9 +206,14 @@ spec fn changes_one_game_at_most(before: State, after: State) -> Bool {
 }
 
 // Only a captain can give up a game, and only once it's finished. Nobody else ever becomes captain.
-fn is_fair_captain(was: Game, now: Game, member: Str) -> Bool {
-  now.captain == was.captain
-    or (was.captain == member and now.captain is none and was.status is :home)
+fn is_fair_captain(before: Game?, after: Game?, member: Str) -> Bool {
+  match (before, after) {
+    (none, some(now)) => now.captain == member
+    (some(was), some(now)) => now.captain == was.captain
+      or (was.captain == member and now.captain is none and was.status is :home)
+    (some(was), none) => may_delete(was, member)
+    (none, none) => true
+  }
 }
 
 // A game that has no captain goes with its last ringer.
@@ -255,7 +226,9 @@ fn has_other_ringer(game: Game, member: Str) -> Bool {
   game.seats.any(seat => seat.member != member and not seat.has_left)
 }
 
-fn are_fair_turns(was: Game, now: Game, member: Str) -> Bool {
+fn are_fair_turns(before: Game?, after: Game?, member: Str) -> Bool {
+  now = after else return true
+  was = before else return now.turns.is_empty()
   if now.turns == was.turns { return true }
   if was.status is :home { return false }
   if now.turns.size < was.turns.size {
@@ -279,7 +252,24 @@ fn is_turn_of(game: Game, at: Size, member: Str) -> Bool {
     }
 }
 
-fn are_fair_seats(was: Game, now: Game, member: Str) -> Bool {
+fn is_fair_status(before: Game?, after: Game?, _member: Str) -> Bool {
+  (some(was), some(now)) = (before, after) else return true
+  now.status == was.status or now.turns != was.turns or now.target != was.target
+}
+
+fn is_same_method(before: Game?, after: Game?, _member: Str) -> Bool {
+  (some(was), some(now)) = (before, after) else return true
+  now.method == was.method
+}
+
+fn is_fair_target(before: Game?, after: Game?, member: Str) -> Bool {
+  (some(was), some(now)) = (before, after) else return true
+  now.target == was.target or was.captain == member
+}
+
+fn are_fair_seats(before: Game?, after: Game?, member: Str) -> Bool {
+  now = after else return true
+  was = before else return now.seats.all(seat => seat.member == member)
   for at, seat in now.seats {
     earlier = was.seats.get(at) else Seat { member, has_left: true }
     if seat.member != earlier.member { return false }
@@ -288,4 +278,9 @@ fn are_fair_seats(was: Game, now: Game, member: Str) -> Bool {
   }
 
   now.seats.size >= was.seats.size
+}
+
+fn takes_no_finished_game(before: Game?, after: Game?, member: Str) -> Bool {
+  (some(was), none) = (before, after) else return true
+  was.status is not :home or not has_other_ringer(was, member)
 }
