@@ -267,8 +267,8 @@ the answer that it was given.
 
 ### Checked as the server runs
 
-Every hint rings its way through before giving it, to check that it comes home within the target.
-Every save checks that a captain has at most 200 games.
+Before the hint gives a way home, it checks that the calls can be rung and come home within the
+target. Every save checks that a captain has at most 200 games.
 
 ### Only tested
 
